@@ -1,0 +1,16 @@
+# Notes
+
+## Open questions about the spec
+- **What is hold-down?** SPEC.md names it and doesn't define it. Here it starts at every flap: for that many ticks, the router takes no new next hop for that destination. So it delays a second move, and it also leaves a lost route unreplaced for that long, as in RIP.
+- **How is a path lost, if every latency stays under a ceiling?** A path is lost when the next hop withdraws it, routes back through this router, or offers more hops than a path without a loop can have. A link may also list ticks when it's down, which SPEC.md doesn't ask for.
+- **What is time to converge, when latencies never stop moving?** It's measured for each destination, as the ticks until its routes are settled: from the cold start, and again after each disturbance.
+- **What counts as a flap?** Every change of a next hop, including to none and back, apart from the first that a router learns for a destination.
+
+## Rules that must always hold
+1. A router moves a destination to a new next hop only if the new path beats the current one by more than the margin, or the current path has been lost.
+2. Every link latency stays between that link's floor and ceiling at every tick.
+3. A loop is reported for a tick exactly when the next hops of that tick form a cycle.
+4. The same file and seed always give the same report.
+5. Every flap is reported, once, with its tick and its true cause.
+6. A next hop is always a neighbor, over a link that's up.
+7. A router that's in hold-down takes no new next hop.
