@@ -1,0 +1,50 @@
+import ./topology
+
+// The states of the file's last link, at each of the first 2,000 ticks.
+fn history(links: Str, seed: u64) -> List<LinkState> {
+  network = topology.parse("router a b c\n{links}")
+  drift = Drift.new(network, seed)
+  List.filled_by(2000, tick => drift.states_at(network, tick)[network.links.size() - 1])
+}
+
+fn latencies(links: Str, seed: u64) -> List<Latency> {
+  history(links, seed).map(state => state.latency)
+}
+
+test "the noise scales the drift, as far as the floor and the ceiling" {
+  profile = Profile { base: 10, drift: 4, floor: 7, ceiling: 13.5, period: 100, outages: [] }
+  expect [-1.0, -0.5, 0.0, 0.25, 1.0].map(noise => latency_for(profile, noise))
+    == [7, 8, 10, 11, 13.5]
+}
+
+test "a latency wanders to both sides of its base, in small steps" {
+  series = latencies("link a b base=20 drift=10 period=100", u64(each(0..10)))
+  expect series.any(latency => latency < 15) and series.any(latency => latency > 25)
+  for tick in 1..series.size { expect -1 < series[tick] - series[tick - 1] < 1 }
+}
+
+test "a strong drift rests on the floor and the ceiling" {
+  series = latencies("link a b base=20 drift=100 floor=19 ceiling=22", 1)
+  expect series.min() == 19 and series.max() == 22
+}
+
+test "each seed and each link has its own noise" {
+  series = latencies("link a b base=20 drift=10", 1)
+  expect series != latencies("link a b base=20 drift=10", 2)
+  expect series != latencies("link a c base=20 drift=10", 1)
+}
+
+test "a link's noise doesn't depend on the other links, or on which end comes first" {
+  expect latencies("link a b base=20 drift=10", 1)
+    == latencies("link a c base=1 drift=1\nlink b a base=20 drift=10", 1)
+}
+
+test "an outage includes both of its ends" {
+  expect history("link a b base=1 down=1..3 down=5", 1)[..7].map(state => state.is_up)
+    == [true, false, false, false, true, false, true]
+}
+
+test "the last tick that's allowed has a latency, at the shortest period" {
+  network = topology.parse("router a b\nlink a b base=1000000 drift=1000000 period=10")
+  expect Drift.new(network, 1).states_at(network, mesh.max_ticks).size == 1
+}
