@@ -1,0 +1,111 @@
+import ./topology
+
+// Routes to the first router, with latencies that the test sets by hand.
+type Bench { network: Mesh, links: List<LinkState>, policy: Policy, table: Table, tick: Tick = 0 }
+
+fn Bench.new(text: Str, margin: Margin, hold_down: Tick) -> Bench {
+  network = topology.parse(text)
+  Bench {
+    links: network.links.values.map(link => LinkState { latency: link.profile.base, is_up: true }),
+    policy: Policy { margin, hold_down },
+    table: Table.new(network, network.routers.id_at(0)),
+    network,
+  }
+}
+
+// Runs some rounds, and returns every router's next hop, with a dash for none.
+fn Bench.run(edit self, rounds: Int) -> Text {
+  for _ in 0..rounds {
+    @table = @table.after(Round { network: @network, links: @links, policy: @policy, tick: @tick })
+    @tick += 1
+  }
+
+  @table.routes
+    .map(route => {
+      if route.path is some(path) { @network.name_of(path.port.neighbor) } else { "-" }
+    })
+    .join("")
+}
+
+// The router c can reach a directly, or through b at the same cost.
+const triangle = "router a b c\nlink a c base=10\nlink a b base=5\nlink b c base=5"
+
+const chain = "router a b c d\nlink a b base=1\nlink b c base=2\nlink c d base=4"
+
+test "a route spreads one hop at each tick, and learning it isn't a flap" {
+  var bench = Bench(chain, 0, 0)
+  expect bench.run(1) == "-a--"
+  expect bench.run(1) == "-ab-"
+  expect bench.run(1) == "-abc"
+  expect bench.table.routes[3] is Route { path: some(Path { cost: 7, hops: 3, .. }), .. }
+  expect bench.table.routes.map(route => route.step) == [:kept, :kept, :kept, :learned]
+}
+
+test "a path has to win by more than the margin" {
+  margin: Margin = each(0, 0.3, 2)
+  var bench = Bench(triangle, margin, 0)
+  bench.links[0].latency = 10 + margin
+  expect bench.run(5) == "-aa"
+
+  bench.links[0].latency += 0.001
+  expect bench.run(1) == "-ab"
+  expect bench.table.routes[2].step is :flapped(:beaten(beaten)) and beaten.cost == 10.001 + margin
+}
+
+test "a lost path is replaced whatever the margin" {
+  var bench = Bench(triangle, 1000, 0)
+  expect bench.run(3) == "-aa"
+  bench.links[0].is_up = false
+  expect bench.run(1) == "-ab"
+  expect bench.table.routes[2].step is :flapped(:lost(_, :link_down))
+}
+
+test "of equal paths, the one whose link comes first wins" {
+  square = "router a b c d\nlink a b base=1\nlink a c base=1\nlink d c base=1\nlink d b base=1"
+  var bench = Bench(square, 0, 0)
+  expect bench.run(3) == "-aac"
+}
+
+test "hold-down delays a second move" {
+  var bench = Bench(triangle, 0, 3)
+  _ = bench.run(3)
+  bench.links[0].latency = 11
+  expect bench.run(1) == "-ab"
+  bench.links[0].latency = 9
+  expect bench.run(2) == "-ab" and bench.table.routes[2].step == :held
+  expect bench.run(1) == "-aa"
+}
+
+test "hold-down leaves a lost route empty" {
+  var bench = Bench(triangle, 0, 3)
+  _ = bench.run(3)
+  bench.links[0].is_up = false
+  expect bench.run(3) == "-a-" and bench.table.routes[2].step == :held
+  expect bench.run(1) == "-ab" and bench.table.routes[2].step == :flapped(:restored)
+}
+
+test "a withdrawal spreads, and nobody routes back through a router that relies on it" {
+  var bench = Bench(chain, 0, 0)
+  _ = bench.run(4)
+  bench.links[0].is_up = false
+  expect bench.run(1) == "--bc"
+  expect bench.run(1) == "---c" and bench.table.routes[2].step is :flapped(:lost(_, :withdrawn))
+  expect bench.run(1) == "----"
+}
+
+test "two routers that turn to each other both find the path poisoned" {
+  var bench = Bench(triangle, 0, 0)
+  _ = bench.run(3)
+  bench.links[0].latency = 100
+  bench.links[1].latency = 100
+  expect bench.run(1) == "-cb"
+  expect bench.run(1) == "-aa" and bench.table.routes[1].step is :flapped(:lost(_, :poisoned))
+}
+
+test "a count to infinity ends" {
+  ring = "router a b c d\nlink a b base=1\nlink b c base=1\nlink c d base=1\nlink d b base=5"
+  var bench = Bench(ring, 0, 0)
+  expect bench.run(5) == "-abc"
+  bench.links[0].is_up = false
+  expect bench.run(10) == "----"
+}
