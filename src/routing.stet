@@ -6,6 +6,8 @@ import idmap { Id }
 import ./drift { LinkState }
 import ./mesh { Mesh, Millis, Port, Router, Tick }
 
+part routing_rules
+
 pub type Margin = Millis where 0 <= it, "can't be negative"
 
 pub data Policy { margin: Margin, hold_down: Tick }
@@ -45,26 +47,37 @@ pub data Round { network: read Mesh, links: [LinkState], policy: Policy, tick: T
 
 // Returns a table in which no router has a route yet.
 pub fn Table.new(network: Mesh, destination: Id<Router>) -> Table {
+  claim result.fits(network) and result.destination == destination
+
   Table { destination, routes: List.filled(network.routers.size(), Route {}) }
 }
 
 // Returns the table as it is after one more round.
 pub fn Table.after(self, round: Round) -> Table {
+  proved require @fits(round.network)
+
+  claim result.fits(round.network) and result.destination == @destination
+  claim every index in 0..@routes.size { obeys_rules(self, round, index, result.routes[index]) }
+
   routes = List.filled_by(@routes.size, index => @route_after(round, index))
   Table { destination: @destination, routes }
 }
 
 fn Table.route_after(self, round: Round, index: Int) -> Route {
+  proved require @fits(round.network) and 0 <= index < @routes.size
+
+  claim obeys_rules(self, round, index, result)
+
   router = round.network.routers.id_at(index)
   if router == @destination { return Route {} }
 
   before = @routes[index]
   best = @best_path(round, router)
-  is_held = before.last_flap is some(flap) and round.tick < flap + round.policy.hold_down
+  is_holding = round.policy.is_holding(before.last_flap, round.tick)
 
   old_path = before.path else {
     if best is none { return Route { last_flap: before.last_flap } }
-    if is_held { return Route { step: :held, last_flap: before.last_flap } }
+    if is_holding { return Route { step: :held, last_flap: before.last_flap } }
     if before.last_flap is none { return Route { path: best, step: :learned, is_news: true } }
     return flap(round, best, :restored)
   }
@@ -77,7 +90,7 @@ fn Table.route_after(self, round: Round, index: Int) -> Route {
     }
     :path(current) => {
       is_beaten = best is some(rival) and current.cost - rival.cost > round.policy.margin
-      if is_beaten and not is_held { return flap(round, best, :beaten(current)) }
+      if is_beaten and not is_holding { return flap(round, best, :beaten(current)) }
       Route {
         path: current,
         step: if is_beaten { :held } else { :kept },
@@ -88,12 +101,25 @@ fn Table.route_after(self, round: Round, index: Int) -> Route {
   }
 }
 
+fn Policy.is_holding(self, last_flap: Tick?, now: Tick) -> Bool {
+  @hold_down > 0 and last_flap is some(tick) and now < tick + @hold_down
+}
+
 fn flap(round: Round, path: Path?, cause: Cause) -> Route {
   Route { path, step: :flapped(cause), last_flap: round.tick, is_news: true }
 }
 
 // Of paths that cost the same, this returns the one whose link was added first.
 fn Table.best_path(self, round: Round, router: Id<Router>) -> Path? {
+  proved require round.network.routers.has(router)
+
+  claim if result is some(path) { is_true_path(self, round, router, path) }
+  claim every port in round.network.routers.at(router).ports {
+    if cost_through(self, round, router, port) is some(cost) {
+      result is some(path) and path.cost.units <= cost
+    }
+  }
+
   var best: Path? = none
   for port in round.network.routers.at(router).ports {
     :path(path) = @offer(round, router, port) else continue
@@ -106,6 +132,11 @@ fn Table.best_path(self, round: Round, router: Id<Router>) -> Path? {
 
 // Returns the path that a router has through one of its ports.
 fn Table.offer(self, round: Round, router: Id<Router>, port: Port) -> Offer {
+  claim match result {
+    :path(path) => path.port == port and cost_through(self, round, router, port) == path.cost.units
+    :lost(loss) => is_lost_by(self, round, router, port, loss)
+  }
+
   link = round.links[round.network.links.position_of(port.link)]
   if not link.is_up { return :lost(:link_down) }
   if port.neighbor == @destination { return :path(Path { port, cost: link.latency, hops: 1 }) }
