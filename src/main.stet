@@ -2,8 +2,10 @@
 import cli
 import io
 import system
+import ./emulation { Run }
 import ./mesh { Mesh, Tick }
 import ./report
+import ./routing { Margin, Policy }
 import ./topology
 
 // Emulates distance-vector routing on a mesh whose link latencies drift.
@@ -14,9 +16,16 @@ data Options {
 }
 
 type Command =
-  | latencies(file: cli.File)  // print each link's latency at each tick
+  | run(file: cli.File, Setting)  // report each flap and each loop
+  | latencies(file: cli.File)     // print each link's latency at each tick
+
+data Setting {
+  margin: Margin = 0,   // how much faster a new path has to be
+  hold_down: Tick = 0,  // how long a route takes no new next hop after a flap
+}
 
 Options is cli.Cli { command as "COMMAND" }
+Setting is cli.Cli { margin as "--margin MS", hold_down as "--hold-down TICKS" }
 
 // Each case holds the message for the user.
 type Failure = bad_input(Text) | write_failed(Text)
@@ -28,10 +37,19 @@ fn load(file: cli.File) -> Mesh {
   }
 }
 
+fn write_report(options: Options, write: fn(Str) fails io.Error) {
+  Options { seed, ticks, .. } = options
+  match options.command {
+    :run(file, setting) => {
+      policy = Policy { margin: setting.margin, hold_down: setting.hold_down }
+      report.events(load(file), Run { seed, ticks, policy }, write)
+    }
+    :latencies(file) => report.latencies(load(file), seed, ticks, write)
+  }
+}
+
 fn run(options: Options) {
-  io.with_stdout(add => match options.command {
-    :latencies(file) => report.latencies(load(file), options.seed, options.ticks, text => add(text))
-  }) catch io.Error(e) {
+  io.with_stdout(add => write_report(options, text => add(text))) catch io.Error(e) {
     fail Failure.write_failed("the output is incomplete: {e.text()}")
   }
 }

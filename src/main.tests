@@ -18,6 +18,71 @@ test "latencies prints a row for each tick" with scenarios {
   })
 }
 
+// When the link to `a` goes down, the other three chase each other's old routes.
+const ring = """
+  router a b c d
+  link a b base=1 down=5..9
+  link b c base=1
+  link c d base=1
+  link d b base=1.5
+  """
+
+test "run reports each flap and each loop" with scenarios {
+  with_topology(ring, () => {
+    expected = """
+      tick 5  flap  b to a: lost (link down): via a => no route
+      tick 5  flap  a to b: lost (link down): via b => no route
+      tick 5  flap  a to c: lost (link down): via b => no route
+      tick 5  flap  a to d: lost (link down): via b => no route
+      tick 6  flap  c to a: lost (withdrawn): via b => via d (3.500 ms)
+      tick 6  flap  d to a: lost (withdrawn): via b => via c (3.000 ms)
+      tick 6  loop  to a: c > d > c: lasted 1 tick from tick 6
+      tick 7  flap  c to a: lost (poisoned reverse): via d => no route
+      tick 7  flap  d to a: lost (poisoned reverse): via c => no route
+      tick 10  flap  b to a: restored: no route => via a (1.000 ms)
+      tick 10  flap  a to b: restored: no route => via b (1.000 ms)
+      tick 10  flap  a to c: restored: no route => via b (2.000 ms)
+      tick 10  flap  a to d: restored: no route => via b (2.500 ms)
+      tick 11  flap  c to a: restored: no route => via b (2.000 ms)
+      tick 11  flap  d to a: restored: no route => via b (2.500 ms)
+      """
+    expect run_command("run net --ticks 20") == CommandResult { stdout: "{expected}\n" }
+  })
+}
+
+test "a loop that's there at the last tick is reported too" with scenarios {
+  with_topology(ring, () => {
+    expect run_command("run net --ticks 7").stdout.contains(
+      "tick 6  loop  to a: c > d > c: lasted 1 tick from tick 6, still open when the run ended\n"
+    )
+  })
+}
+
+test "a move shows what both paths cost, and needs more than the margin" with scenarios {
+  with_topology("router a b c\nlink a c base=10\nlink a b base=4\nlink b c base=4.5", () => {
+    expect run_command("run net --margin 1.499").stdout
+      .starts_with("tick 1  flap  c to a: better path: via a (10.000 ms) => via b (8.500 ms)\n")
+    expect not run_command("run net --margin 1.5").stdout.contains("better path")
+  })
+}
+
+test "hold-down keeps the loop from forming" with scenarios {
+  with_topology(ring, () => {
+    printed = run_command("run net --hold-down 8").stdout
+    expect printed.contains("tick 13  flap  b to a: restored") and not printed.contains(" > ")
+  })
+}
+
+test "a setting that's out of range is refused" with scenarios {
+  with_topology(ring, () => {
+    expect run_command("run net --margin -1") == refused("--margin: can't be negative (see --help)")
+    expect run_command("run net --hold-down -1")
+      == refused("--hold-down: must be from 0 to 1000000000000 (see --help)")
+    expect run_command("run net --ticks 1000000000001")
+      == refused("--ticks: must be from 0 to 1000000000000 (see --help)")
+  })
+}
+
 test "a file that's missing or wrong is refused" with scenarios {
   with_topology("router a b\nlink a b base=5 floor=6", () => {
     expect run_command("latencies x") == refused("x: no such file or folder")
