@@ -1,0 +1,186 @@
+// Compares whole runs with a plain model. It takes the links' states from the drift module, and
+// calls nothing else of the program's.
+import ./topology
+
+// With fewer routers, the limit on hops would break nearly every loop after one tick.
+const names = ["a", "b", "c", "d", "e", "f", "g", "h"]
+
+type Node = Int where 0 <= it < 8
+type Small = Int where 0 <= it <= 6
+
+data Wire { from: Node, to: Node, base: Small, drift: Small, outage: (Small, Small)? }
+
+// Whole milliseconds make ties common. The ring makes sure that there's something to route over.
+fn mesh_of(wires: [Wire]) -> Mesh {
+  var text = "router {names.join(" ")}\n", joined = Set<(Int, Int)>()
+  ring =
+    List.filled_by(8, from => Wire { from, to: (from + 1) % 8, base: 3, drift: 3, outage: none })
+  for wire in wires + ring {
+    pair = (min(wire.from, wire.to), max(wire.from, wire.to))
+    if wire.from == wire.to or joined.has(pair) { continue }
+    joined.add(pair)
+    text.add(
+      "link {names[wire.from]} {names[wire.to]} base={wire.base} drift={wire.drift} period=10"
+    )
+    if wire.outage is some((start, length)) {
+      text.add(" down={start * 3}..{start * 3 + length * 2}")
+    }
+
+    text.add("\n")
+  }
+
+  topology.parse(text)
+}
+
+// A route as a path vector: every router that it was last heard to pass, ending at the destination.
+data Known { through: List<Int>, micros: Int }
+
+// The model's state for one destination.
+type Model { destination: Int, known: List<Known?>, flapped_at: List<Int?> }
+
+// A flap, as (tick, destination, router, cause, new next hop, new cost).
+type FlapRow = (Int, Int, Int, Text, Int?, Int?)
+
+// One tick of a loop, as (tick, destination, members).
+type LoopRow = (Int, Int, List<Int>)
+
+fn Model.choices(self, network: Mesh, states: [drift.LinkState], router: Int) -> List<Known> {
+  var choices = List<Known>()
+  for index, link in network.links.values {
+    ends = [link.ends.0, link.ends.1].map(id => Int(network.routers.position_of(id)))
+    if not ends.has(router) or not states[index].is_up { continue }
+    neighbor = ends.sum() - router
+    onward = if neighbor == @destination {
+      Known { through: [], micros: 0 }
+    } else {
+      @known[neighbor] else continue
+    }
+
+    if onward.through.first() == router or onward.through.size + 1 >= names.size { continue }
+    micros = onward.micros + states[index].latency.units
+    choices.push(Known { through: [neighbor] + onward.through, micros })
+  }
+
+  choices.sorted_by(choice => choice.micros)
+}
+
+fn Model.step(
+  edit self,
+  network: Mesh,
+  states: [drift.LinkState],
+  policy: Policy,
+  tick: Int,
+) -> List<FlapRow> {
+  var next = List<Known?>(), flaps = List<FlapRow>()
+  for router in 0..names.size {
+    choices = if router == @destination { List<Known>() } else { @choices(network, states, router) }
+    old_hop = @known[router]?.through.first()
+    current = choices.filter(choice => choice.through[0] == old_hop).first()
+    if old_hop is not none and current is none { @flapped_at[router] = tick }
+
+    var chosen = current
+    is_free = (@flapped_at[router] else -1000) + policy.hold_down <= tick
+    if is_free and choices.first() is some(best) {
+      if best.micros + policy.margin.units < (current?.micros else 1_000_000_000) { chosen = best }
+    }
+
+    new_hop = chosen?.through.first()
+    if new_hop != old_hop and (old_hop is not none or @flapped_at[router] is not none) {
+      cause = if old_hop is none { "restored" } else if current is none { "lost" } else { "beaten" }
+      flaps.push((tick, @destination, router, cause, new_hop, chosen?.micros))
+      @flapped_at[router] = tick
+    }
+
+    next.push(chosen)
+  }
+
+  @known = next
+  flaps
+}
+
+// Forwards a packet from each router, and keeps the trips that come back to their lowest member.
+fn Model.loops(self, tick: Int) -> List<LoopRow> {
+  var rows = List<LoopRow>()
+  for start in 0..names.size {
+    var trip: List<Int> = [start]
+    while @known[trip[trip.size - 1]] is some(known) {
+      hop = known.through[0]
+      if hop == start and trip.min() == start { rows.push((tick, @destination, trip)) }
+      if trip.has(hop) { break }
+      trip.push(hop)
+    }
+  }
+
+  rows
+}
+
+fn modeled(network: Mesh, run: Run) -> (List<FlapRow>, List<LoopRow>) {
+  var flaps = List<FlapRow>(), loop_ticks = List<LoopRow>()
+  var models = List.filled_by(names.size, destination => Model {
+    destination,
+    known: List.filled(names.size, none),
+    flapped_at: List.filled(names.size, none),
+  })
+
+  for tick in 0..run.ticks {
+    states = Drift.new(network, run.seed).states_at(network, tick)
+    for edit model in models {
+      flaps.append(model.step(network, states, run.policy, tick))
+      loop_ticks.append(model.loops(tick))
+    }
+  }
+
+  (flaps, loop_ticks)
+}
+
+fn emulated(network: Mesh, run: Run) -> (List<FlapRow>, List<LoopRow>) {
+  var flaps = List<FlapRow>(), loop_ticks = List<LoopRow>()
+  emulate(network, run, event => {
+    destination = network.routers.position_of(event.destination)
+    match event.kind {
+      :flap(flap) => {
+        cause = match flap.cause {
+          :beaten(_) => "beaten"
+          :lost(_, _) => "lost"
+          :restored => "restored"
+        }
+
+        hop = flap.new_path.map(path => Int(network.routers.position_of(path.port.neighbor)))
+        router = network.routers.position_of(flap.router)
+        flaps.push((flap.tick, destination, router, cause, hop, flap.new_path?.cost.units))
+      }
+      :ended_loop(found) | :open_loop(found) => for tick in found.first_tick..=found.last_tick {
+        loop_ticks.push((tick, destination, found.members.map(member => Int(member))))
+      }
+    }
+  })
+
+  (flaps, loop_ticks.sorted())
+}
+
+test "every flap and every tick of every loop matches the model" (
+  wires: List<Wire>,
+  seed: u64,
+  margin: Small,
+  hold_down: Small,
+) {
+  network = mesh_of(wires)
+  policy = Policy { margin: mesh.Millis.units(margin * 500), hold_down }
+  run = Run { seed, ticks: 35, policy }
+  expect emulated(network, run) == modeled(network, run)
+}
+
+test "a long, stormy run matches the model, and does have long loops" {
+  network = mesh_of([
+    Wire { from: 0, to: 1, base: 6, drift: 6, outage: (2, 6) },
+    Wire { from: 0, to: 7, base: 6, drift: 6, outage: (3, 6) },
+    Wire { from: 1, to: 3, base: 1, drift: 0, outage: none },
+    Wire { from: 1, to: 2, base: 0, drift: 0, outage: none },
+    Wire { from: 2, to: 3, base: 0, drift: 0, outage: none },
+  ])
+
+  run = Run { seed: 1, ticks: 1000, policy: Policy { margin: 0, hold_down: each(0, 1) } }
+  (flaps, loop_ticks) = emulated(network, run)
+  expect (flaps, loop_ticks) == modeled(network, run)
+  expect loop_ticks.any(((tick, to, members)) => loop_ticks.has((tick + 1, to, members)))
+}
