@@ -1,5 +1,6 @@
 // Runs the routing to every destination over simulated time.
 import idmap { Id }
+import ./convergence
 import ./drift { Drift }
 import ./loops { Loop }
 import ./mesh { Mesh, Router, Tick }
@@ -16,14 +17,30 @@ pub type EventKind =
   | ended_loop(Loop)
   | open_loop(Loop)  // It was still there when the run ended.
 
-// All that's kept about the routes to one destination. No destination affects another.
-type Destination { table: Table, loops: loops.Tracker }
+// Apart from `times`, each figure is a total over all destinations and ticks.
+pub data Summary {
+  flaps: Int = 0,
+  loops: Int = 0,
+  loop_ticks: Int = 0,
+  routed_ticks: Int = 0,    // one for each route that has a path, at each tick
+  cost_micros: i128 = 0,    // what the routers believed those paths to cost
+  unrouted_ticks: Int = 0,  // one for each route that's lost and not yet restored, at each tick
+  times: convergence.Times = convergence.combine([]),
+}
 
-// Passes each event to `notify`, in order of time. A loop's time is its last tick.
-pub fn emulate<E>(network: Mesh, run: Run, notify: fn(Event) fails E) uses nothing {
+// All that's kept about the routes to one destination. No destination affects another.
+type Destination {
+  table: Table,
+  loops: loops.Tracker = loops.Tracker.new(),
+  timer: convergence.Timer = convergence.Timer.new(),
+}
+
+// Passes each event to `notify`, in order of time. A loop's time is its last tick. It uses no port,
+// so what happens depends on the arguments alone.
+pub fn emulate<E>(network: Mesh, run: Run, notify: fn(Event) fails E) -> Summary uses nothing {
+  var summary = Summary {}
   noise = Drift.new(network, run.seed)
-  var destinations = network.routers.ids()
-    .map(id => Destination { table: Table.new(network, id), loops: loops.Tracker.new() })
+  var destinations = network.routers.ids().map(id => Destination { table: Table.new(network, id) })
 
   for tick in 0..run.ticks {
     invariant every destination in destinations { destination.table.fits(network) }
@@ -34,12 +51,15 @@ pub fn emulate<E>(network: Mesh, run: Run, notify: fn(Event) fails E) uses nothi
       invariant every each in destinations { each.table.fits(network) }
 
       for ended in destination.advance(round) {
+        summary.count_loop(ended)
         notify(Event { destination: destination.table.destination, kind: :ended_loop(ended) })
       }
     }
 
     for destination in destinations {
+      summary.count_routes(destination.table)
       for flap in flaps_in(destination.table, round) {
+        summary.flaps += 1
         notify(Event { destination: destination.table.destination, kind: :flap(flap) })
       }
     }
@@ -47,7 +67,27 @@ pub fn emulate<E>(network: Mesh, run: Run, notify: fn(Event) fails E) uses nothi
 
   for destination in destinations {
     for open in destination.loops.open {
+      summary.count_loop(open)
       notify(Event { destination: destination.table.destination, kind: :open_loop(open) })
+    }
+  }
+
+  summary.times = convergence.combine(destinations.map(destination => destination.timer))
+  summary
+}
+
+fn Summary.count_loop(edit self, found: Loop) {
+  @loops += 1
+  @loop_ticks += found.duration()
+}
+
+fn Summary.count_routes(edit self, table: Table) {
+  for route in table.routes {
+    if route.path is some(path) {
+      @routed_ticks += 1
+      @cost_micros += path.cost.units
+    } else if route.last_flap is not none {
+      @unrouted_ticks += 1
     }
   }
 }
@@ -59,6 +99,7 @@ fn Destination.advance(edit self, round: Round) -> List<Loop> {
   claim @table.fits(round.network)
 
   @table = @table.after(round)
+  @timer.observe(@table.is_settled())
   next_hops = @table.routes.map(route => next_hop(round.network, route))
   @loops.observe(next_hops, round.tick)
 }

@@ -36,7 +36,14 @@ fn mesh_of(wires: [Wire]) -> Mesh {
 data Known { through: List<Int>, micros: Int }
 
 // The model's state for one destination.
-type Model { destination: Int, known: List<Known?>, flapped_at: List<Int?> }
+type Model {
+  destination: Int,
+  known: List<Known?>,
+  flapped_at: List<Int?>,
+  history: Text = "",  // an x for each unsettled tick, and a dot for each settled one
+  costs: List<Int> = [],
+  unrouted: Int = 0,
+}
 
 // A flap, as (tick, destination, router, cause, new next hop, new cost).
 type FlapRow = (Int, Int, Int, Text, Int?, Int?)
@@ -71,7 +78,7 @@ fn Model.step(
   policy: Policy,
   tick: Int,
 ) -> List<FlapRow> {
-  var next = List<Known?>(), flaps = List<FlapRow>()
+  var next = List<Known?>(), flaps = List<FlapRow>(), is_settled = true
   for router in 0..names.size {
     choices = if router == @destination { List<Known>() } else { @choices(network, states, router) }
     old_hop = @known[router]?.through.first()
@@ -80,8 +87,10 @@ fn Model.step(
 
     var chosen = current
     is_free = (@flapped_at[router] else -1000) + policy.hold_down <= tick
-    if is_free and choices.first() is some(best) {
-      if best.micros + policy.margin.units < (current?.micros else 1_000_000_000) { chosen = best }
+    if choices.first() is some(best)
+        and best.micros + policy.margin.units < (current?.micros else 1_000_000_000) {
+      is_settled = false
+      if is_free { chosen = best }
     }
 
     new_hop = chosen?.through.first()
@@ -91,10 +100,14 @@ fn Model.step(
       @flapped_at[router] = tick
     }
 
+    if chosen?.through != @known[router]?.through { is_settled = false }
+    if chosen is some(known) { @costs.push(known.micros) }
+    if chosen is none and @flapped_at[router] is not none { @unrouted += 1 }
     next.push(chosen)
   }
 
   @known = next
+  @history.add(if is_settled { "." } else { "x" })
   flaps
 }
 
@@ -114,7 +127,7 @@ fn Model.loops(self, tick: Int) -> List<LoopRow> {
   rows
 }
 
-fn modeled(network: Mesh, run: Run) -> (List<FlapRow>, List<LoopRow>) {
+fn modeled(network: Mesh, run: Run) -> (List<FlapRow>, List<LoopRow>, Summary) {
   var flaps = List<FlapRow>(), loop_ticks = List<LoopRow>()
   var models = List.filled_by(names.size, destination => Model {
     destination,
@@ -130,12 +143,42 @@ fn modeled(network: Mesh, run: Run) -> (List<FlapRow>, List<LoopRow>) {
     }
   }
 
-  (flaps, loop_ticks)
+  costs = models.flat_map(model => model.costs)
+  summary = Summary {
+    flaps: flaps.size,
+    loops: loop_ticks.count(((tick, to, members)) => not loop_ticks.has((tick - 1, to, members))),
+    loop_ticks: loop_ticks.size,
+    routed_ticks: costs.size,
+    cost_micros: costs.sum(),
+    unrouted_ticks: models.sum(model => model.unrouted),
+    times: modeled_times(models),
+  }
+
+  (flaps, loop_ticks, summary)
 }
 
-fn emulated(network: Mesh, run: Run) -> (List<FlapRow>, List<LoopRow>) {
+fn modeled_times(models: [Model]) -> convergence.Times {
+  var cold_starts = List<Int>(), ended = List<Int>(), open = List<Int>()
+  for model in models {
+    spells = model.history.split('.').map(spell => Int(spell.size))
+    if spells.size == 1 { continue }
+    cold_starts.push(spells[0])
+    ended.append(spells[1..spells.size - 1].filter(spell => spell > 0))
+    open.push(spells[spells.size - 1])
+  }
+
+  convergence.Times {
+    cold_start: if cold_starts.size == models.size { cold_starts.max() } else { none },
+    recoveries: ended.size,
+    recovery_ticks: ended.sum(),
+    longest_recovery: ended.max() else 0,
+    longest_open_recovery: open.max() else 0,
+  }
+}
+
+fn emulated(network: Mesh, run: Run) -> (List<FlapRow>, List<LoopRow>, Summary) {
   var flaps = List<FlapRow>(), loop_ticks = List<LoopRow>()
-  emulate(network, run, event => {
+  summary = emulate(network, run, event => {
     destination = network.routers.position_of(event.destination)
     match event.kind {
       :flap(flap) => {
@@ -155,10 +198,10 @@ fn emulated(network: Mesh, run: Run) -> (List<FlapRow>, List<LoopRow>) {
     }
   })
 
-  (flaps, loop_ticks.sorted())
+  (flaps, loop_ticks.sorted(), summary)
 }
 
-test "every flap and every tick of every loop matches the model" (
+test "every flap, every tick of every loop, and the summary match the model" (
   wires: List<Wire>,
   seed: u64,
   margin: Small,
@@ -180,7 +223,7 @@ test "a long, stormy run matches the model, and does have long loops" {
   ])
 
   run = Run { seed: 1, ticks: 1000, policy: Policy { margin: 0, hold_down: each(0, 1) } }
-  (flaps, loop_ticks) = emulated(network, run)
-  expect (flaps, loop_ticks) == modeled(network, run)
+  (flaps, loop_ticks, summary) = emulated(network, run)
+  expect (flaps, loop_ticks, summary) == modeled(network, run)
   expect loop_ticks.any(((tick, to, members)) => loop_ticks.has((tick + 1, to, members)))
 }

@@ -16,7 +16,7 @@ data Options {
 }
 
 type Command =
-  | run(file: cli.File, Setting)  // report each flap and each loop
+  | run(file: cli.File, Setting)  // report each flap and each loop, and sum them up
   | latencies(file: cli.File)     // print each link's latency at each tick
 
 data Setting {

@@ -45,6 +45,9 @@ test "run reports each flap and each loop" with scenarios {
       tick 10  flap  a to d: restored: no route => via b (2.500 ms)
       tick 11  flap  c to a: restored: no route => via b (2.000 ms)
       tick 11  flap  d to a: restored: no route => via b (2.500 ms)
+
+      margin  hold-down  flaps  loops  loop-ticks  converge  recover-mean  recover-max  unrouted  mean-ms
+           0          0     14      1           1         2           1.4            3        28    1.454
       """
     expect run_command("run net --ticks 20") == CommandResult { stdout: "{expected}\n" }
   })
@@ -70,6 +73,26 @@ test "hold-down keeps the loop from forming" with scenarios {
   with_topology(ring, () => {
     printed = run_command("run net --hold-down 8").stdout
     expect printed.contains("tick 13  flap  b to a: restored") and not printed.contains(" > ")
+  })
+}
+
+// The cells of the last row that a command prints.
+fn last_row(command: Str) -> Text {
+  printed = run_command(command).stdout
+  (printed.lines().last() else panic("there's a summary")).words().list().join(" ")
+}
+
+test "the summary says what a short run couldn't measure" with scenarios {
+  with_topology(ring, () => {
+    expect last_row("run net --ticks 0") == "0 0 0 0 0 never - - 0 -"
+    expect last_row("run net --ticks 1") == "0 0 0 0 0 never - - 0 1.125"
+    expect last_row("run net --ticks 7").starts_with("0 0 6 1 1 2 1.0 2+ 8 ")
+  })
+}
+
+test "a mesh with nothing to route converges at once" with scenarios {
+  with_topology(each("", "router a", "router a b"), () => {
+    expect last_row("run net") == "0 0 0 0 0 0 - - 0 -"
   })
 }
 

@@ -1,9 +1,11 @@
 // Words what the commands print. Each report is passed to `write` a piece at a time.
+import unicode
+import ./convergence { Times }
 import ./drift { Drift }
-import ./emulation { Event, Flap, Run }
+import ./emulation { Event, Flap, Run, Summary }
 import ./loops { Loop }
-import ./mesh { Mesh, Tick }
-import ./routing { Loss, Path }
+import ./mesh { Mesh, Millis, Tick }
+import ./routing { Loss, Path, Policy }
 
 // Writes a tab-separated table, with a row for each tick and a column for each link.
 pub fn latencies<E>(network: Mesh, seed: u64, ticks: Tick, write: fn(Str) fails E) uses nothing {
@@ -22,9 +24,11 @@ pub fn latencies<E>(network: Mesh, seed: u64, ticks: Tick, write: fn(Str) fails 
   }
 }
 
-// Writes a line for each flap and each loop.
+// Writes a line for each flap and each loop, and then the summary.
 pub fn events<E>(network: Mesh, run: Run, write: fn(Str) fails E) uses nothing {
-  emulation.emulate(network, run, event => write("{event_line(network, event)}\n"))
+  summary = emulation.emulate(network, run, event => write("{event_line(network, event)}\n"))
+  if summary.flaps + summary.loops > 0 { write("\n") }
+  write(summary_table([(run.policy, summary)]))
 }
 
 fn event_line(network: Mesh, event: Event) -> Text {
@@ -63,4 +67,49 @@ fn loop_line(network: Mesh, destination: Str, found: Loop) -> Text {
   names = found.members.map(member => network.routers.values[member].name)
   span = "lasted {found.duration().with_noun("tick", "ticks")} from tick {found.first_tick}"
   "tick {found.last_tick}  loop  to {destination}: {names.join(" > ")} > {names[0]}: {span}"
+}
+
+const headings: List<Text> = [
+  "margin", "hold-down", "flaps", "loops", "loop-ticks", "converge", "recover-mean", "recover-max",
+  "unrouted", "mean-ms",
+]
+
+fn summary_table(results: [(Policy, Summary)]) -> Text {
+  rows = [headings] + results.map(((policy, summary)) => summary_row(policy, summary))
+  unicode.format_table(rows, List.filled(headings.size, unicode.Align.right))
+}
+
+fn summary_row(policy: Policy, summary: Summary) -> List<Text> {
+  [
+    policy.margin.text().without_trailing_zeros(),
+    "{policy.hold_down}",
+    "{summary.flaps}",
+    "{summary.loops}",
+    "{summary.loop_ticks}",
+    if summary.times.cold_start is some(ticks) { "{ticks}" } else { "never" },
+    mean_recovery_text(summary.times),
+    longest_recovery_text(summary.times),
+    "{summary.unrouted_ticks}",
+    mean_cost_text(summary),
+  ]
+}
+
+fn mean_recovery_text(times: Times) -> Text {
+  if times.recoveries == 0 { return "-" }
+  (F64(times.recovery_ticks) / F64(times.recoveries)).to_fixed(1)
+}
+
+// A plus sign marks a recovery that was still going on when the run ended.
+fn longest_recovery_text(times: Times) -> Text {
+  if times.longest_open_recovery > 0 and times.longest_open_recovery >= times.longest_recovery {
+    return "{times.longest_open_recovery}+"
+  }
+
+  if times.recoveries == 0 { "-" } else { "{times.longest_recovery}" }
+}
+
+fn mean_cost_text(summary: Summary) -> Text {
+  if summary.routed_ticks == 0 { return "-" }
+  rounded = (summary.cost_micros + summary.routed_ticks / 2) / summary.routed_ticks
+  "{Millis.units(Int(rounded))}"
 }

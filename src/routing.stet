@@ -63,6 +63,11 @@ pub fn Table.after(self, round: Round) -> Table {
   Table { destination: @destination, routes }
 }
 
+// No path changed at this tick, and no router is waiting out a hold-down to change one.
+pub fn Table.is_settled(self) -> Bool {
+  not @routes.any(route => route.is_news or route.step is :held)
+}
+
 fn Table.route_after(self, round: Round, index: Int) -> Route {
   proved require @fits(round.network) and 0 <= index < @routes.size
 
