@@ -6,6 +6,7 @@ import ./emulation { Run }
 import ./mesh { Mesh, Tick }
 import ./report
 import ./routing { Margin, Policy }
+import ./sweep { HoldDowns, Margins }
 import ./topology
 
 // Emulates distance-vector routing on a mesh whose link latencies drift.
@@ -16,16 +17,26 @@ data Options {
 }
 
 type Command =
-  | run(file: cli.File, Setting)  // report each flap and each loop, and sum them up
-  | latencies(file: cli.File)     // print each link's latency at each tick
+  | run(file: cli.File, Setting)    // report each flap and each loop, and sum them up
+  | compare(file: cli.File, Sweep)  // sum up each margin with each hold-down
+  | latencies(file: cli.File)       // print each link's latency at each tick
 
 data Setting {
   margin: Margin = 0,   // how much faster a new path has to be
   hold_down: Tick = 0,  // how long a route takes no new next hop after a flap
 }
 
+data Sweep {
+  margins: Margins = Margins { values: [0, 1, 2, 5] },  // the margins to try
+  hold_downs: HoldDowns = HoldDowns { values: [0] },    // the hold-downs to try
+}
+
 Options is cli.Cli { command as "COMMAND" }
 Setting is cli.Cli { margin as "--margin MS", hold_down as "--hold-down TICKS" }
+
+Sweep is cli.Cli {
+  margins as "--margins MS,...", hold_downs as "--hold-downs TICKS,..."
+}
 
 // Each case holds the message for the user.
 type Failure = bad_input(Text) | write_failed(Text)
@@ -43,6 +54,10 @@ fn write_report(options: Options, write: fn(Str) fails io.Error) {
     :run(file, setting) => {
       policy = Policy { margin: setting.margin, hold_down: setting.hold_down }
       report.events(load(file), Run { seed, ticks, policy }, write)
+    }
+    :compare(file, choices) => {
+      policies = sweep.policies(choices.margins, choices.hold_downs)
+      write(report.comparison(load(file), seed, ticks, policies))
     }
     :latencies(file) => report.latencies(load(file), seed, ticks, write)
   }

@@ -1,6 +1,8 @@
 // These tests run the real main on a simulated machine.
 import server/scenarios { CommandResult, run_command, start_command }
 
+const valley: Str = embed "../examples/valley.mesh"
+
 // Runs a test's commands on a machine that has this topology in the file `net`.
 fn with_topology(text: Str, scene: fn()) {
   scenarios.run(main, autostart: false, files: [("net", text)], scene)
@@ -93,6 +95,27 @@ test "the summary says what a short run couldn't measure" with scenarios {
 test "a mesh with nothing to route converges at once" with scenarios {
   with_topology(each("", "router a", "router a b"), () => {
     expect last_row("run net") == "0 0 0 0 0 0 - - 0 -"
+  })
+}
+
+test "each row of compare is what run gives for that setting" with scenarios {
+  with_topology(valley, () => {
+    printed = run_command("compare net --seed 7 --ticks 60 --margins 0,1.5 --hold-downs 4,0").stdout
+    settings = ["0 --hold-down 4", "0 --hold-down 0", "1.5 --hold-down 4", "1.5 --hold-down 0"]
+    expect printed.lines()[1..].map(row => row.words().list().join(" "))
+      == settings.map(setting => last_row("run net --seed 7 --ticks 60 --margin {setting}"))
+  })
+}
+
+test "a list with a wrong item is refused" with scenarios {
+  with_topology(ring, () => {
+    list = each("1,", "1,-1", "0.0001", "x")
+    expect run_command("compare net --margins {list}") == refused(
+      "--margins must be like 0,0.5,2, with no negative number and at most 3 decimal places (see --help)"
+    )
+    expect run_command("compare net --hold-downs {list}") == refused(
+      "--hold-downs must be like 0,5,20, with whole numbers from 0 to 1000000000000 (see --help)"
+    )
   })
 }
 

@@ -1,4 +1,5 @@
 // Words what the commands print. Each report is passed to `write` a piece at a time.
+import parallel
 import unicode
 import ./convergence { Times }
 import ./drift { Drift }
@@ -29,6 +30,13 @@ pub fn events<E>(network: Mesh, run: Run, write: fn(Str) fails E) uses nothing {
   summary = emulation.emulate(network, run, event => write("{event_line(network, event)}\n"))
   if summary.flaps + summary.loops > 0 { write("\n") }
   write(summary_table([(run.policy, summary)]))
+}
+
+// Returns a summary with a row for each policy. They all meet the same latencies.
+pub fn comparison(network: Mesh, seed: u64, ticks: Tick, policies: [Policy]) -> Text uses nothing {
+  summary_table(parallel.map(policies, policy => {
+    (policy, emulation.emulate(network, Run { seed, ticks, policy }, _ => {}))
+  }))
 }
 
 fn event_line(network: Mesh, event: Event) -> Text {
