@@ -98,14 +98,25 @@ fn Destination.advance(edit self, round: Round) -> List<Loop> {
 
   claim @table.fits(round.network)
 
+  // The loops are the cycles of the table as it is after this round.
+  claim @loops.shows(next_hops(round.network, @table), round.tick)
+
   @table = @table.after(round)
   @timer.observe(@table.is_settled())
-  next_hops = @table.routes.map(route => next_hop(round.network, route))
-  @loops.observe(next_hops, round.tick)
+  @loops.observe(next_hops(round.network, @table), round.tick)
 }
 
-fn next_hop(network: Mesh, route: routing.Route) -> Size? {
-  network.routers.position_of((try route.path).port.neighbor)
+fn next_hops(network: Mesh, table: Table) -> List<Size?> {
+  claim result.size == table.routes.size
+  claim every index, route in table.routes {
+    if route.path is some(path) {
+      result[index] is some(hop) and network.routers.id_at(hop) == path.port.neighbor
+    } else {
+      result[index] is none
+    }
+  }
+
+  table.routes.map(route => route.path.map(path => network.routers.position_of(path.port.neighbor)))
 }
 
 fn flaps_in(table: Table, round: Round) -> List<Flap> {

@@ -13,20 +13,23 @@ pub type Tracker { pub readonly open: List<Loop> = [] }
 
 pub fn Tracker.new() -> Tracker { Tracker {} }
 
-// Takes the next hops of the next tick, and returns the loops that are gone.
-pub fn Tracker.observe(edit self, next_hops: [Size?], tick: Tick) -> List<Loop> {
-  // The loops of this tick are just the cycles of its next hops.
-  claim every each in @open {
+// The loops of this tick are just the cycles of its next hops.
+pub spec fn Tracker.shows(self, next_hops: [Size?], tick: Tick) -> Bool {
+  (every each in @open {
     each.last_tick == tick and cycles.is_cycle(next_hops, each.members)
-  }
-
-  claim every router: Size {
-    every hops: Size {
-      if hops > 0 and cycles.follow(next_hops, router, hops) == router {
-        any each in @open { each.members.has(router) }
+  })
+    and every router: Size {
+      every hops: Size {
+        if hops > 0 and cycles.follow(next_hops, router, hops) == router {
+          any each in @open { each.members.has(router) }
+        }
       }
     }
-  }
+}
+
+// Takes the next hops of the next tick, and returns the loops that are gone.
+pub fn Tracker.observe(edit self, next_hops: [Size?], tick: Tick) -> List<Loop> {
+  claim @shows(next_hops, tick)
 
   // A loop either begins now or carries on from the tick before, and none vanishes unreported.
   claim every each in @open {
