@@ -227,3 +227,49 @@ test "a long, stormy run matches the model, and does have long loops" {
   expect (flaps, loop_ticks, summary) == modeled(network, run)
   expect loop_ticks.any(((tick, to, members)) => loop_ticks.has((tick + 1, to, members)))
 }
+
+// The cost in milliseconds of the shortest path between each two routers, by Floyd and Warshall.
+fn shortest_costs(network: Mesh) -> List<List<Int>> {
+  var costs = List.filled_by(names.size, from => {
+    List.filled_by(names.size, to => if from == to { 0 } else { 1_000_000 })
+  })
+
+  for link in network.links.values {
+    a = network.routers.position_of(link.ends.0)
+    b = network.routers.position_of(link.ends.1)
+    costs[a][b] = link.profile.base.to_int(:down)
+    costs[b][a] = link.profile.base.to_int(:down)
+  }
+
+  for via in 0..names.size {
+    for from in 0..names.size {
+      for to in 0..names.size {
+        costs[from][to] = min(costs[from][to], costs[from][via] + costs[via][to])
+      }
+    }
+  }
+
+  costs
+}
+
+// This doesn't depend on how the rules are worded, as the model does.
+test "once the links are calm, every route settles on a shortest path and stays there" (
+  wires: List<Wire>,
+  hold_down: Small,
+) {
+  network = mesh_of(wires)
+  policy = Policy { margin: 0, hold_down }
+  noise = Drift.new(network, 1)
+  calm =
+    network.links.values.map(link => drift.LinkState { latency: link.profile.base, is_up: true })
+  var destination = Destination { table: Table.new(network, network.routers.id_at(0)) }
+  for tick in 0..200 {
+    links = if tick < 25 { noise.states_at(network, tick) } else { calm }
+    _ = destination.advance(Round { network, links, policy, tick })
+    if destination.table.is_settled() { expect destination.loops.open.is_empty() }
+    if tick >= 150 { expect destination.table.is_settled() }
+  }
+
+  expect destination.table.routes[1..].map(route => route.path?.cost.to_int(:down))
+    == shortest_costs(network)[0][1..].map(cost => some(cost))
+}

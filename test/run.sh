@@ -22,6 +22,36 @@ printf 'router a b\nlink a b base=10 drift=4\n' > net
 expect_exit 0 "$PROGRAM" latencies net
 expect_text out 'a--b'
 
+# A grid of 400 routers, whose links drift and sometimes go down.
+awk 'BEGIN {
+  for (i = 0; i < 400; i++) print "router r" i
+  for (i = 0; i < 400; i++) {
+    if (i % 20 < 19) print "link r" i, "r" (i + 1), "base=10 drift=8 floor=4 down=" (50 + i)
+    if (i < 380) print "link r" i, "r" (i + 20), "base=10 drift=8 ceiling=15"
+  }
+}' > grid
+
+# The same file and seed give the same report, and another seed gives another.
+"$PROGRAM" run grid --ticks 60 --margin 10 --seed 7 > first
+"$PROGRAM" run grid --ticks 60 --margin 10 --seed 7 > second
+"$PROGRAM" run grid --ticks 60 --margin 10 --seed 8 > other
+cmp first second
+if cmp -s first other; then echo "the seed made no difference"; exit 1; fi
+
+# The summary counts the lines above it, and compare agrees with it on several threads.
+counted=$(awk '$3 == "flap" { f++ } $3 == "loop" { l++ } END { print f, l }' first)
+test "$counted" = "$(tail -n 1 first | awk '{ print $3, $4 }')"
+expect_exit 0 "$PROGRAM" compare grid --ticks 60 --margins 0,5,10 --seed 7
+test "$(tail -n 1 out | tr -s ' ')" = "$(tail -n 1 first | tr -s ' ')"
+
+# The largest values that are allowed don't overflow.
+printf 'router a b c\n' > slow
+for ends in 'a b' 'b c' 'c a'; do
+  echo "link $ends base=1000000 drift=1000000 period=10 down=50 down=1000000000000" >> slow
+done
+expect_exit 0 "$PROGRAM" compare slow --seed 18446744073709551615 \
+  --margins 0,9223372036854775.807 --hold-downs 0,1000000000000
+
 expect_exit 2 "$PROGRAM" latencies missing
 expect_text err 'no such file or folder'
 
