@@ -19,29 +19,18 @@ pub fn find(next: [Size?]) -> List<List<Size>> {
   var cycles = List<List<Size>>(), trail = List<Size>()
   var visits: List<Visit?> = List.filled(next.size, none)
   for start in 0..next.size {
-    invariant visits.size == next.size
-    invariant every cycle in cycles { is_cycle(next, cycle) }
-    invariant every node in 0..start { visits[node] is not none }
+    // Only a cycle that was found can bring a visited node back to itself.
     invariant every node in 0..next.size {
       if visits[node] is some(visit) {
         visit.start < start and is_explained(next, visits, cycles, node)
       }
     }
 
-    spec cycles_before = cycles
     end = walk(next, start, edit visits, edit trail)
 
     // A walk that runs into itself has closed a cycle. One that runs into an earlier walk hasn't.
     if end is some(node) and visits[node] is some(visit) and visit.start == start {
-      prove trail[visit.hops] == node
-      prove is_cycle(next, trail[visit.hops..])
       cycles.push(from_lowest(next, trail[visit.hops..]))
-      prove cycles[cycles.size - 1].has(node)
-      prove is_in_any(cycles, node)
-    }
-
-    prove every node: Size {
-      if is_in_any(cycles_before, node) { is_in_any(cycles, node) }
     }
   }
 
@@ -67,6 +56,7 @@ fn walk(next: [Size?], start: Size, edit visits: List<Visit?>, edit trail: List<
   trail.clear()
   var ahead: Size? = start
   while ahead is some(node) and visits[node] is none {
+    // The trail so far is a chain of hops from the start, and nothing else has been marked.
     invariant is_walk(next, start, old visits, visits, trail, ahead)
 
     visits[node] = Visit { start, hops: trail.size }

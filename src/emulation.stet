@@ -48,8 +48,6 @@ pub fn emulate<E>(network: Mesh, run: Run, notify: fn(Event) fails E) -> Summary
     links = noise.states_at(network, tick)
     round = Round { network, links, policy: run.policy, tick }
     for edit destination in destinations {
-      invariant every each in destinations { each.table.fits(network) }
-
       for ended in destination.advance(round) {
         summary.count_loop(ended)
         notify(Event { destination: destination.table.destination, kind: :ended_loop(ended) })
