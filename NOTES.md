@@ -14,3 +14,14 @@
 5. Every flap is reported, once, with its tick and its true cause.
 6. A next hop is always a neighbor, over a link that's up.
 7. A router that's in hold-down takes no new next hop.
+
+## Other rules that a user would notice
+- A link's noise depends on the seed, its period and its two routers' names. Editing or reordering other links doesn't change it, and renaming one of its routers does.
+- Of new paths that cost the same, the one whose first link comes first in the file wins.
+- Moves to a better path during the cold start count as flaps.
+- A loop's line comes at its last tick, after that tick's flaps, and begins with the member that was declared first. A loop that's there at the last tick is marked as still open, and is counted.
+- A loop is its destination and its members in order. If either changes, or it breaks and forms again, that's a new loop.
+- Two routers have at most one link, and no link joins a router to itself. A router's name is any word with no `#` and no control character.
+- A default floor is never below 0, and a default ceiling is never above 1000000 ms.
+- A mesh needn't be connected. A route that has never existed doesn't count as unrouted, and doesn't hold up convergence.
+- A run has at most 10^12 ticks, since the noise loses precision not far beyond that.
