@@ -85,4 +85,4 @@ Proved, for every mesh and setting:
 
 The compiler checks that the emulation and its reports use no clock, no random numbers and no input but the file and the options, so those decide the report.
 
-Only tested: reading the file, the smoothness of the drift, turning the marked flaps and recorded loops into lines that list each once, and the summary. Whole runs are compared with a plain model, and calm meshes with their shortest paths. Array bounds and overflow are checked at run time where they aren't proved.
+Only tested: reading the file, the smoothness of the drift, giving each round its own tick's latencies, turning the marked flaps and recorded loops into lines that list each once, and the summary. Whole runs are compared with a plain model, and calm meshes with their shortest paths. Array bounds and overflow are checked at run time where they aren't proved.

@@ -48,6 +48,16 @@ pub type Mesh {
   claim every router in @routers.values {
     every port in router.ports { @links.has(port.link) and @routers.has(port.neighbor) }
   }
+  // A port's link joins the port's router to its neighbor.
+  claim every id: Id<Router> {
+    if @routers.has(id) {
+      every port in @routers.at(id).ports {
+        @links.has(port.link)
+          and (@links.at(port.link).ends == (id, port.neighbor)
+            or @links.at(port.link).ends == (port.neighbor, id))
+      }
+    }
+  }
 
 pub type Refusal =
   | repeated_router(Text)
