@@ -39,8 +39,10 @@ A link is the same in both directions. Latencies are in milliseconds, from 0 to 
 | `base` | the latency that it drifts around | required |
 | `drift` | the furthest that the noise can push it, either way | 0 |
 | `floor`, `ceiling` | limits that it never passes | `base` less and plus `drift` |
-| `period` | about how many ticks from one peak to the next, at least 10 | 100 |
+| `period` | how slowly it drifts, in ticks, at least 10 | 100 |
 | `down` | a tick, or `FIRST..LAST` inclusive, when the link is down; may be repeated | never |
+
+The noise is irregular, with small ripples on larger swings. Over a long run, a latency rises through its base about once in 1.2 × `period` ticks, and has a peak, counting the ripples, about once in 0.6 × `period`.
 
 ## The routing
 

@@ -1,14 +1,14 @@
 import ./topology
 
-// The states of the file's last link, at each of the first 2,000 ticks.
-fn history(links: Str, seed: u64) -> List<LinkState> {
+// The states of the file's last link, at each of the first ticks.
+fn history(links: Str, seed: u64, ticks: Size = 2000) -> List<LinkState> {
   network = topology.parse("router a b c\n{links}")
   drift = Drift.new(network, seed)
-  List.filled_by(2000, tick => drift.states_at(network, tick)[network.links.size() - 1])
+  List.filled_by(ticks, tick => drift.states_at(network, tick)[network.links.size() - 1])
 }
 
-fn latencies(links: Str, seed: u64) -> List<Latency> {
-  history(links, seed).map(state => state.latency)
+fn latencies(links: Str, seed: u64, ticks: Size = 2000) -> List<Latency> {
+  history(links, seed, ticks).map(state => state.latency)
 }
 
 test "the noise scales the drift, as far as the floor and the ceiling" {
@@ -21,6 +21,28 @@ test "a latency wanders to both sides of its base, in small steps" {
   series = latencies("link a b base=20 drift=10 period=100", u64(each(0..10)))
   expect series.any(latency => latency < 15) and series.any(latency => latency > 25)
   for tick in 1..series.size { expect -1 < series[tick] - series[tick - 1] < 1 }
+}
+
+// These are README.md's figures, to one decimal place. The other link's period mustn't matter.
+test "a latency rises through its base every 1.2 periods, and peaks every 0.6" {
+  period = each(10, 30, 100)
+  links = "link a c base=1 period=500\nlink a b base=1000 drift=1000 period={period}"
+  series = latencies(links, 1, 1000 * period)
+
+  var rises = 0, peaks = 0
+  for tick in 1..series.size - 1 {
+    if series[tick - 1] < 1000 <= series[tick] { rises += 1 }
+    if series[tick - 1] < series[tick] and series[tick] >= series[tick + 1] { peaks += 1 }
+  }
+
+  expect [rises, peaks].map(count => (1000.0 / F64(count)).to_fixed(1)) == ["1.2", "0.6"]
+}
+
+test "a latency stays within its drift of the base, however wide the floor and ceiling are" (
+  seed: u64,
+) {
+  series = latencies("link a b base=20 drift=3 floor=0 ceiling=1000 period=10", seed, 500)
+  expect series.all(latency => 17 <= latency <= 23)
 }
 
 test "a strong drift rests on the floor and the ceiling" {

@@ -25,7 +25,7 @@ pub data Profile {
   drift: Latency,  // how far the noise may push the latency from the base
   floor: Latency,
   ceiling: Latency,
-  period: Period,  // about how many ticks there are from one peak to the next
+  period: Period,  // the noise's time scale: a swing takes about 1.2 periods, and a ripple 0.6
   outages: List<Outage>,
 } where floor <= base <= ceiling
 
