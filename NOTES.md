@@ -10,7 +10,7 @@
 1. A router moves a destination to a new next hop only if the new path beats the current one by more than the margin, or the current path has been lost.
 2. Every link latency stays between that link's floor and ceiling at every tick.
 3. A loop is reported for a tick exactly when the next hops of that tick form a cycle.
-4. The same file and seed always give the same report.
+4. The same file and seed always give the same report, in later releases too.
 5. Every flap is reported, once, with its tick and its true cause.
 6. A next hop is always a neighbor, over a link that's up.
 7. A router that's in hold-down takes no new next hop.

@@ -61,6 +61,27 @@ test "a link's noise doesn't depend on the other links, or on which end comes fi
     == latencies("link a c base=1 drift=1\nlink b a base=20 drift=10", 1)
 }
 
+// People keep files and seeds to repeat a run, so a change that breaks this spoils all of those.
+test "a file and a seed give the latencies that they always have" {
+  network = topology.parse("""
+    router a b-c a-b c Z é
+    link a b-c base=20 drift=10
+    link c a-b base=20 drift=10
+    link é Z base=500 drift=400 period=10
+    """)
+
+  recorded: List<(u64, Tick, List<Latency>)> = [
+    (0, 0, [13.434, 19.248, 285.734]),
+    (0, 999, [17.355, 27.384, 652.345]),
+    (7, 37, [10.907, 14.062, 225.181]),
+    (u64.max_value(), 37, [25.069, 22.804, 611.119]),
+  ]
+
+  for (seed, tick, expected) in recorded {
+    expect Drift.new(network, seed).states_at(network, tick).map(state => state.latency) == expected
+  }
+}
+
 test "an outage includes both of its ends" {
   expect history("link a b base=1 down=1..3 down=5", 1)[..7].map(state => state.is_up)
     == [true, false, false, false, true, false, true]

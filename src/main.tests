@@ -107,6 +107,32 @@ test "each row of compare is what run gives for that setting" with scenarios {
   })
 }
 
+// This also pins the default seed and run length, and that the noise is the same in every release.
+test "the examples in README.md print what it shows" with scenarios {
+  with_topology(valley, () => {
+    expect run_command("run net --seed 1 --margin 1 --ticks 1000").stdout.contains("""
+      tick 401  flap  farm to gateway: lost (withdrawn): via ridge => via school (16.602 ms)
+      tick 401  loop  to gateway: school > farm > school: lasted 1 tick from tick 401
+      """)
+
+    expected = """
+      margin  hold-down  flaps  loops  loop-ticks  converge  recover-mean  recover-max  unrouted  mean-ms
+           0          0    832     52          61         3           1.6           13        48    8.730
+           0         10    628     13          20         3           3.8           54       744    8.515
+           2          0    366      2           2         3           1.2            7        12    8.811
+           2         10    350      0           0         3           2.0           15       110    8.772
+      """
+    expect run_command("compare net --margins 0,2 --hold-downs 0,10")
+      == CommandResult { stdout: "{expected}\n" }
+  })
+}
+
+test "latencies follows the seed" with scenarios {
+  with_topology("router a b-c\nlink a b-c base=20 drift=10", () => {
+    expect run_command("latencies net --ticks 1 --seed 7").stdout == "tick\ta--b-c\n0\t16.520\n"
+  })
+}
+
 test "a list with a wrong item is refused" with scenarios {
   with_topology(ring, () => {
     list = each("1,", "1,-1", "0.0001", "x")

@@ -38,6 +38,9 @@ awk 'BEGIN {
 cmp first second
 if cmp -s first other; then echo "the seed made no difference"; exit 1; fi
 
+# It's also the report that earlier releases gave.
+test "$(cksum < first)" = '248336590 4130196' || { echo "the grid's report has changed"; exit 1; }
+
 # The summary counts the lines above it, and compare agrees with it on several threads.
 counted=$(awk '$3 == "flap" { f++ } $3 == "loop" { l++ } END { print f, l }' first)
 test "$counted" = "$(tail -n 1 first | awk '{ print $3, $4 }')"
