@@ -1,5 +1,6 @@
-// Compares whole runs with a plain model. It takes the links' states from the drift module, and
-// calls nothing else of the program's.
+// Compares whole runs, line by line, with a plain model. It takes the links' states from the drift
+// module, and calls nothing else of the program's.
+import ./report
 import ./topology
 
 // With fewer routers, the limit on hops would break nearly every loop after one tick.
@@ -45,9 +46,6 @@ type Model {
   unrouted: Int = 0,
 }
 
-// A flap, as (tick, destination, router, cause, new next hop, new cost).
-type FlapRow = (Int, Int, Int, Text, Int?, Int?)
-
 // One tick of a loop, as (tick, destination, members).
 type LoopRow = (Int, Int, List<Int>)
 
@@ -71,14 +69,35 @@ fn Model.choices(self, network: Mesh, states: [drift.LinkState], router: Int) ->
   choices.sorted_by(choice => choice.micros)
 }
 
+// Why the router has no choice through this neighbor.
+fn Model.loss(self, network: Mesh, states: [drift.LinkState], router: Int, neighbor: Int) -> Text {
+  for index, link in network.links.values {
+    ends = [link.ends.0, link.ends.1].map(id => Int(network.routers.position_of(id)))
+    if ends.has(router) and ends.has(neighbor) and not states[index].is_up { return "link down" }
+  }
+
+  onward = @known[neighbor] else return "withdrawn"
+  if onward.through[0] == router { return "poisoned reverse" }
+
+  // The limit on hops never costs a path that's sound.
+  expect Set.of([router, neighbor] + onward.through).size < 2 + onward.through.size
+  "too many hops"
+}
+
+fn via(choice: Known?) -> Text {
+  known = choice else return "no route"
+  "via {names[known.through[0]]} ({known.micros / 1000}.{(known.micros % 1000).zero_pad(3)} ms)"
+}
+
+// Runs one tick, and returns a line for each flap.
 fn Model.step(
   edit self,
   network: Mesh,
   states: [drift.LinkState],
   policy: Policy,
   tick: Int,
-) -> List<FlapRow> {
-  var next = List<Known?>(), flaps = List<FlapRow>(), is_settled = true
+) -> List<Text> {
+  var next = List<Known?>(), flaps = List<Text>(), is_settled = true
   for router in 0..names.size {
     choices = if router == @destination { List<Known>() } else { @choices(network, states, router) }
     old_hop = @known[router]?.through.first()
@@ -95,8 +114,16 @@ fn Model.step(
 
     new_hop = chosen?.through.first()
     if new_hop != old_hop and (old_hop is not none or @flapped_at[router] is not none) {
-      cause = if old_hop is none { "restored" } else if current is none { "lost" } else { "beaten" }
-      flaps.push((tick, @destination, router, cause, new_hop, chosen?.micros))
+      change = if old_hop is some(hop) and current is none {
+        "lost ({@loss(network, states, router, hop)}): via {names[hop]}"
+      } else if old_hop is none {
+        "restored: no route"
+      } else {
+        "better path: {via(current)}"
+      }
+
+      route = "{names[router]} to {names[@destination]}"
+      flaps.push("tick {tick}  flap  {route}: {change} => {via(chosen)}")
       @flapped_at[router] = tick
     }
 
@@ -127,8 +154,25 @@ fn Model.loops(self, tick: Int) -> List<LoopRow> {
   rows
 }
 
-fn modeled(network: Mesh, run: Run) -> (List<FlapRow>, List<LoopRow>, Summary) {
-  var flaps = List<FlapRow>(), loop_ticks = List<LoopRow>()
+// Returns a line for each loop whose last tick this is. `rows` has every tick of every loop.
+fn loop_lines(rows: [LoopRow], tick: Int, run: Run) -> List<Text> {
+  var lines = List<Text>()
+  for (at, to, members) in rows {
+    if at != tick or rows.has((tick + 1, to, members)) { continue }
+    var first = tick
+    while rows.has((first - 1, to, members)) { first -= 1 }
+
+    trip = (members + [members[0]]).map(member => names[member]).join(" > ")
+    length = if first == tick { "1 tick" } else { "{tick - first + 1} ticks" }
+    end = if tick == run.ticks - 1 { ", still open when the run ended" } else { "" }
+    lines.push("tick {tick}  loop  to {names[to]}: {trip}: lasted {length} from tick {first}{end}")
+  }
+
+  lines
+}
+
+fn modeled(network: Mesh, run: Run) -> (List<Text>, Summary) {
+  var flaps_by_tick = List<List<Text>>(), loop_ticks = List<LoopRow>()
   var models = List.filled_by(names.size, destination => Model {
     destination,
     known: List.filled(names.size, none),
@@ -137,15 +181,21 @@ fn modeled(network: Mesh, run: Run) -> (List<FlapRow>, List<LoopRow>, Summary) {
 
   for tick in 0..run.ticks {
     states = Drift.new(network, run.seed).states_at(network, tick)
+    var flaps = List<Text>()
     for edit model in models {
       flaps.append(model.step(network, states, run.policy, tick))
       loop_ticks.append(model.loops(tick))
     }
+
+    flaps_by_tick.push(flaps)
   }
+
+  var lines = List<Text>()
+  for tick, flaps in flaps_by_tick { lines.append(flaps + loop_lines(loop_ticks, tick, run)) }
 
   costs = models.flat_map(model => model.costs)
   summary = Summary {
-    flaps: flaps.size,
+    flaps: flaps_by_tick.sum(flaps => flaps.size),
     loops: loop_ticks.count(((tick, to, members)) => not loop_ticks.has((tick - 1, to, members))),
     loop_ticks: loop_ticks.size,
     routed_ticks: costs.size,
@@ -154,7 +204,7 @@ fn modeled(network: Mesh, run: Run) -> (List<FlapRow>, List<LoopRow>, Summary) {
     times: modeled_times(models),
   }
 
-  (flaps, loop_ticks, summary)
+  (lines, summary)
 }
 
 fn modeled_times(models: [Model]) -> convergence.Times {
@@ -176,32 +226,15 @@ fn modeled_times(models: [Model]) -> convergence.Times {
   }
 }
 
-fn emulated(network: Mesh, run: Run) -> (List<FlapRow>, List<LoopRow>, Summary) {
-  var flaps = List<FlapRow>(), loop_ticks = List<LoopRow>()
-  summary = emulate(network, run, event => {
-    destination = network.routers.position_of(event.destination)
-    match event.kind {
-      :flap(flap) => {
-        cause = match flap.cause {
-          :beaten(_) => "beaten"
-          :lost(_, _) => "lost"
-          :restored => "restored"
-        }
-
-        hop = flap.new_path.map(path => Int(network.routers.position_of(path.port.neighbor)))
-        router = network.routers.position_of(flap.router)
-        flaps.push((flap.tick, destination, router, cause, hop, flap.new_path?.cost.units))
-      }
-      :ended_loop(found) | :open_loop(found) => for tick in found.first_tick..=found.last_tick {
-        loop_ticks.push((tick, destination, found.members.map(member => Int(member))))
-      }
-    }
-  })
-
-  (flaps, loop_ticks.sorted(), summary)
+// The lines that `run` prints above its summary, and the figures of that summary.
+fn emulated(network: Mesh, run: Run) -> (List<Text>, Summary) {
+  var printed = ""
+  report.events(network, run, piece => printed.add(piece))
+  lines = printed.lines()
+  (lines[..lines.find("") else 0].map(line => "{line}"), emulate(network, run, _ => {}))
 }
 
-test "every flap, every tick of every loop, and the summary match the model" (
+test "the line of every flap and every loop, and the summary, match the model" (
   wires: List<Wire>,
   seed: u64,
   margin: Small,
@@ -213,19 +246,29 @@ test "every flap, every tick of every loop, and the summary match the model" (
   expect emulated(network, run) == modeled(network, run)
 }
 
-test "a long, stormy run matches the model, and does have long loops" {
-  network = mesh_of([
+fn stormy_mesh() -> Mesh {
+  mesh_of([
     Wire { from: 0, to: 1, base: 6, drift: 6, outage: (2, 6) },
     Wire { from: 0, to: 7, base: 6, drift: 6, outage: (3, 6) },
     Wire { from: 1, to: 3, base: 1, drift: 0, outage: none },
     Wire { from: 1, to: 2, base: 0, drift: 0, outage: none },
     Wire { from: 2, to: 3, base: 0, drift: 0, outage: none },
   ])
+}
 
+test "a long, stormy run matches the model, and does have long loops and every cause" {
   run = Run { seed: 1, ticks: 1000, policy: Policy { margin: 0, hold_down: each(0, 1) } }
-  (flaps, loop_ticks, summary) = emulated(network, run)
-  expect (flaps, loop_ticks, summary) == modeled(network, run)
-  expect loop_ticks.any(((tick, to, members)) => loop_ticks.has((tick + 1, to, members)))
+  (lines, summary) = emulated(stormy_mesh(), run)
+  expect (lines, summary) == modeled(stormy_mesh(), run)
+  expect summary.loop_ticks > summary.loops
+  for cause in ["better path", "link down", "withdrawn", "poisoned", "too many hops", "restored"] {
+    expect lines.any(line => line.contains(cause))
+  }
+}
+
+test "a run matches the model at whatever tick it ends" {
+  run = Run { seed: 1, ticks: each(0..25), policy: Policy { margin: 0, hold_down: 0 } }
+  expect emulated(stormy_mesh(), run) == modeled(stormy_mesh(), run)
 }
 
 // The cost in milliseconds of the shortest path between each two routers, by Floyd and Warshall.

@@ -63,6 +63,51 @@ test "a loop that's there at the last tick is reported too" with scenarios {
   })
 }
 
+// The lines that a command prints about the routes to `a`.
+fn lines_to_a(command: Str) -> Text {
+  run_command(command).stdout.lines().filter(line => line.contains(" to a: ")).join("\n")
+}
+
+test "all of a destination's loops that are there at the last tick are reported" with scenarios {
+  two_pairs = """
+    router a b c d e
+    link a b base=1 down=3
+    link a c base=1 down=3
+    link a d base=1 down=3
+    link a e base=1 down=3
+    link b c base=1
+    link d e base=1
+    """
+  with_topology(two_pairs, () => {
+    expect lines_to_a("run net --ticks 4").ends_with("""
+      tick 3  loop  to a: b > c > b: lasted 1 tick from tick 3, still open when the run ended
+      tick 3  loop  to a: d > e > d: lasted 1 tick from tick 3, still open when the run ended
+      """)
+  })
+}
+
+// At tick 5, b takes d's stale route, which leads back to b by way of c. That makes 4 hops, which
+// is 5 for c at the next tick, and then 6 for d. The routers e and f only raise the limit to 6.
+test "a loop is shown in the order of its hops, and lasts until it has too many" with scenarios {
+  triangle = """
+    router a b c d e f
+    link a b base=1 down=5..99
+    link b c base=1
+    link c d base=1
+    link d b base=5
+    """
+  with_topology(triangle, () => {
+    expect lines_to_a("run net --ticks 20") == """
+      tick 2  flap  d to a: better path: via b (6.000 ms) => via c (3.000 ms)
+      tick 5  flap  b to a: lost (link down): via a => via d (8.000 ms)
+      tick 6  loop  to a: b > d > c > b: lasted 2 ticks from tick 5
+      tick 7  flap  d to a: lost (too many hops): via c => no route
+      tick 8  flap  b to a: lost (withdrawn): via d => no route
+      tick 9  flap  c to a: lost (withdrawn): via b => no route
+      """
+  })
+}
+
 test "a move shows what both paths cost, and needs more than the margin" with scenarios {
   with_topology("router a b c\nlink a c base=10\nlink a b base=4\nlink b c base=4.5", () => {
     expect run_command("run net --margin 1.499").stdout
