@@ -18,6 +18,7 @@
 ## Other rules that a user would notice
 - A link's noise depends on the seed, its period and its two routers' names. Editing or reordering other links doesn't change it, and renaming one of its routers does.
 - Of new paths that cost the same, the one whose first link comes first in the file wins.
+- If a path is lost for several reasons at once, its cause is the first of them in README.md's table.
 - Moves to a better path during the cold start count as flaps.
 - A loop's line comes at its last tick, after that tick's flaps, and begins with the member that was declared first. A loop that's there at the last tick is marked as still open, and is counted.
 - A loop is its destination and its members in order. If either changes, or it breaks and forms again, that's a new loop.

@@ -48,6 +48,7 @@ pub data Round { network: read Mesh, links: [LinkState], policy: Policy, tick: T
 // Returns a table in which no router has a route yet.
 pub fn Table.new(network: Mesh, destination: Id<Router>) -> Table {
   claim result.fits(network) and result.destination == destination
+  claim every route in result.routes { route.path is none and route.last_flap is none }
 
   Table { destination, routes: List.filled(network.routers.size(), Route {}) }
 }
@@ -138,7 +139,9 @@ fn Table.best_path(self, round: Round, router: Id<Router>) -> Path? {
 // Returns the path that a router has through one of its ports.
 fn Table.offer(self, round: Round, router: Id<Router>, port: Port) -> Offer {
   claim match result {
-    :path(path) => path.port == port and cost_through(self, round, router, port) == path.cost.units
+    :path(path) => path.port == port
+      and cost_through(self, round, router, port) == path.cost.units
+      and hops_through(self, round, port) == path.hops
     :lost(loss) => is_lost_by(self, round, router, port, loss)
   }
 

@@ -60,6 +60,15 @@ test "a lost path is replaced whatever the margin" {
   expect bench.table.routes[2].step is :flapped(:lost(_, :link_down))
 }
 
+test "a link that goes down is the cause, even if the next hop has also lost its route" {
+  var bench = Bench(chain, 0, 0)
+  _ = bench.run(4)
+  bench.links[0].is_up = false
+  expect bench.run(1) == "--bc"
+  bench.links[1].is_up = false
+  expect bench.run(1) == "---c" and bench.table.routes[2].step is :flapped(:lost(_, :link_down))
+}
+
 test "of equal paths, the one whose link comes first wins" {
   square = "router a b c d\nlink a b base=1\nlink a c base=1\nlink d c base=1\nlink d b base=1"
   var bench = Bench(square, 0, 0)

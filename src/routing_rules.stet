@@ -80,24 +80,31 @@ spec fn tells_what_happened(
 ) -> Bool {
   has_changed = port_of(after) != port_of(before)
   match after.step {
-    :kept | :held => not has_changed
+    :kept => not has_changed
+    :held => not has_changed and is_held(round, before)
     :learned => has_changed and before.path is none and before.last_flap is none
     :flapped(:restored) => has_changed and before.path is none and before.last_flap is not none
-    :flapped(:beaten(path)) => has_changed
-      and port_of(before) == path.port
-      and cost_through(table, round, router, path.port) == path.cost.units
+    :flapped(:beaten(path)) =>
+      has_changed and port_of(before) == path.port and is_true_path(table, round, router, path)
     :flapped(:lost(port, loss)) =>
       has_changed and port_of(before) == port and is_lost_by(table, round, router, port, loss)
   }
 }
 
-// The path leads to a neighbor over a link that's up, and it costs what it says.
+// The path leads to a neighbor over a link that's up, and has the cost and the hops that it says.
 spec fn is_true_path(table: Table, round: Round, router: Id<Router>, path: Path) -> Bool {
   round.network.routers.has(router)
     and round.network.routers.at(router).ports.has(path.port)
     and state_of(round, path.port) is some(link)
     and link.is_up
     and cost_through(table, round, router, path.port) == path.cost.units
+    and hops_through(table, round, path.port) == path.hops
+}
+
+// A path has one hop more than its next hop's.
+spec fn hops_through(table: Table, round: Round, port: Port) -> Int? {
+  if port.neighbor == table.destination { return 1 }
+  (try advertised_by(table, round, port.neighbor)).hops + 1
 }
 
 // The cost in microseconds of the path through a port, or none if it's lost.
@@ -111,14 +118,15 @@ spec fn cost_through(table: Table, round: Round, router: Id<Router>, port: Port)
   link.latency.units + onward.cost.units
 }
 
+// Where several causes apply, it's the first of these, so each loss has just one.
 spec fn is_lost_by(table: Table, round: Round, router: Id<Router>, port: Port, loss: Loss) -> Bool {
-  onward = advertised_by(table, round, port.neighbor)
-  cost_through(table, round, router, port) is none and match loss {
-    :link_down => state_of(round, port) is some(link) and not link.is_up
-    :withdrawn => onward is none
-    :poisoned => onward is some(path) and path.port.neighbor == router
-    :too_many_hops => onward is some(path) and path.hops + 1 >= table.routes.size
-  }
+  link = state_of(round, port) else return false
+  if cost_through(table, round, router, port) is not none { return false }
+  if not link.is_up { return loss == :link_down }
+
+  onward = advertised_by(table, round, port.neighbor) else return loss == :withdrawn
+  if onward.port.neighbor == router { return loss == :poisoned }
+  onward.hops + 1 >= table.routes.size and loss == :too_many_hops
 }
 
 spec fn is_held(round: Round, route: Route) -> Bool {
