@@ -9,6 +9,10 @@ pub fn find(next: [Size?]) -> List<List<Size>> {
   // Everything that's returned is a cycle.
   claim every cycle in result { is_cycle(next, cycle) }
 
+  // None is returned twice, and each is always written the same way.
+  claim every node: Size { result.count(cycle => cycle.has(node)) <= 1 }
+  claim every cycle in result { begins_with_lowest(cycle) }
+
   // Every node that some number of hops brings back to itself is in one of them.
   claim every node: Size {
     every hops: Size {
@@ -25,6 +29,12 @@ pub fn find(next: [Size?]) -> List<List<Size>> {
         visit.start < start and is_explained(next, visits, cycles, node)
       }
     }
+
+    invariant every cycle in cycles {
+      every node in cycle { node < visits.size and visits[node] is not none }
+    }
+
+    invariant every node: Size { cycles.count(cycle => cycle.has(node)) <= 1 }
 
     end = walk(next, start, edit visits, edit trail)
 
@@ -70,7 +80,8 @@ fn walk(next: [Size?], start: Size, edit visits: List<Visit?>, edit trail: List<
 fn from_lowest(next: [Size?], cycle: [Size]) -> List<Size> {
   proved require is_cycle(next, cycle)
 
-  claim is_cycle(next, result)
+  claim is_cycle(next, result) and begins_with_lowest(result)
+  claim every node in result { cycle.has(node) }
   claim every node in cycle { result.has(node) }
 
   lowest = cycle.find_min_by(node => node) else panic("a cycle has a node")
@@ -86,6 +97,10 @@ pub spec fn is_cycle(next: [Size?], nodes: [Size]) -> Bool {
     })
     and (every i in 1..nodes.size { next[nodes[i - 1]] == nodes[i] })
     and next[nodes[nodes.size - 1]] == nodes[0]
+}
+
+pub spec fn begins_with_lowest(nodes: [Size]) -> Bool {
+  every node in nodes { nodes[0] <= node }
 }
 
 // Where this many hops lead from a node, or none if they come to a dead end.
