@@ -1,21 +1,8 @@
-// Runs the routing to every destination over simulated time.
-import idmap { Id }
+// Runs the routing over simulated time, and sums up what happens.
 import ./convergence
-import ./drift { Drift }
-import ./loops { Loop }
-import ./mesh { Mesh, Router, Tick }
-import ./routing { Cause, Path, Policy, Round, Table }
-
-pub data Run { seed: u64, ticks: Tick, policy: Policy }
-
-pub data Flap { tick: Tick, router: Id<Router>, cause: Cause, new_path: Path? }
-
-pub data Event { destination: Id<Router>, kind: EventKind }
-
-pub type EventKind =
-  | flap(Flap)
-  | ended_loop(Loop)
-  | open_loop(Loop)  // It was still there when the run ended.
+import ./engine { Engine, Event, Run }
+import ./mesh { Mesh }
+import ./routing { Table }
 
 // Apart from `times`, each figure is a total over all destinations and ticks.
 pub data Summary {
@@ -28,55 +15,35 @@ pub data Summary {
   times: convergence.Times = convergence.combine([]),
 }
 
-// All that's kept about the routes to one destination. No destination affects another.
-type Destination {
-  table: Table,
-  loops: loops.Tracker = loops.Tracker.new(),
-  timer: convergence.Timer = convergence.Timer.new(),
-}
-
 // Passes each event to `notify`, in order of time. A loop's time is its last tick. It uses no port,
 // so what happens depends on the arguments alone.
 pub fn emulate<E>(network: Mesh, run: Run, notify: fn(Event) fails E) -> Summary uses nothing {
-  var summary = Summary {}
-  noise = Drift.new(network, run.seed)
-  var destinations = network.routers.ids().map(id => Destination { table: Table.new(network, id) })
-
-  for tick in 0..run.ticks {
-    invariant every destination in destinations { destination.table.fits(network) }
-
-    links = noise.states_at(network, tick)
-    round = Round { network, links, policy: run.policy, tick }
-    for edit destination in destinations {
-      for ended in destination.advance(round) {
-        summary.count_loop(ended)
-        notify(Event { destination: destination.table.destination, kind: :ended_loop(ended) })
-      }
-    }
-
-    for destination in destinations {
-      summary.count_routes(destination.table)
-      for flap in flaps_in(destination.table, round) {
-        summary.flaps += 1
-        notify(Event { destination: destination.table.destination, kind: :flap(flap) })
-      }
-    }
+  var summary = Summary {}, state = Engine.new(network, run)
+  for _ in 0..run.ticks {
+    announce_all(state.advance(), edit summary, notify)
+    for destination in state.destinations { summary.count_routes(destination.table) }
   }
 
-  for destination in destinations {
-    for open in destination.loops.open {
-      summary.count_loop(open)
-      notify(Event { destination: destination.table.destination, kind: :open_loop(open) })
-    }
-  }
-
-  summary.times = convergence.combine(destinations.map(destination => destination.timer))
+  announce_all(state.open_loops(), edit summary, notify)
+  summary.times = convergence.combine(state.destinations.map(destination => destination.timer))
   summary
 }
 
-fn Summary.count_loop(edit self, found: Loop) {
-  @loops += 1
-  @loop_ticks += found.duration()
+fn announce_all<E>(events: [Event], edit summary: Summary, notify: fn(Event) fails E) {
+  for event in events {
+    summary.count_event(event)
+    notify(event)
+  }
+}
+
+fn Summary.count_event(edit self, event: Event) {
+  match event.kind {
+    :flap(_) => @flaps += 1
+    :ended_loop(found) | :open_loop(found) => {
+      @loops += 1
+      @loop_ticks += found.duration()
+    }
+  }
 }
 
 fn Summary.count_routes(edit self, table: Table) {
@@ -88,42 +55,4 @@ fn Summary.count_routes(edit self, table: Table) {
       @unrouted_ticks += 1
     }
   }
-}
-
-// Runs one round, and returns the loops that it broke.
-fn Destination.advance(edit self, round: Round) -> List<Loop> {
-  proved require @table.fits(round.network)
-
-  claim @table.fits(round.network)
-
-  // The loops are the cycles of the table as it is after this round.
-  claim @loops.shows(next_hops(round.network, @table), round.tick)
-
-  @table = @table.after(round)
-  @timer.observe(@table.is_settled())
-  @loops.observe(next_hops(round.network, @table), round.tick)
-}
-
-fn next_hops(network: Mesh, table: Table) -> List<Size?> {
-  claim result.size == table.routes.size
-  claim every index, route in table.routes {
-    if route.path is some(path) {
-      result[index] is some(hop) and network.routers.id_at(hop) == path.port.neighbor
-    } else {
-      result[index] is none
-    }
-  }
-
-  table.routes.map(route => route.path.map(path => network.routers.position_of(path.port.neighbor)))
-}
-
-fn flaps_in(table: Table, round: Round) -> List<Flap> {
-  var flaps = List<Flap>()
-  for index, route in table.routes {
-    :flapped(cause) = route.step else continue
-    router = round.network.routers.id_at(index)
-    flaps.push(Flap { tick: round.tick, router, cause, new_path: route.path })
-  }
-
-  flaps
 }

@@ -1,6 +1,9 @@
 // Compares whole runs, line by line, with a plain model. It takes the links' states from the drift
 // module, and calls nothing else of the program's.
+import ./cycles
+import ./drift { Drift }
 import ./report
+import ./routing { Policy, Round }
 import ./topology
 
 // With fewer routers, the limit on hops would break nearly every loop after one tick.
@@ -305,14 +308,18 @@ test "once the links are calm, every route settles on a shortest path and stays 
   noise = Drift.new(network, 1)
   calm =
     network.links.values.map(link => drift.LinkState { latency: link.profile.base, is_up: true })
-  var destination = Destination { table: Table.new(network, network.routers.id_at(0)) }
+  var table = Table.new(network, network.routers.id_at(0))
   for tick in 0..200 {
     links = if tick < 25 { noise.states_at(network, tick) } else { calm }
-    _ = destination.advance(Round { network, links, policy, tick })
-    if destination.table.is_settled() { expect destination.loops.open.is_empty() }
-    if tick >= 150 { expect destination.table.is_settled() }
+    table = table.after(Round { network, links, policy, tick })
+    hops: List<Size?> = table.routes.map(route => {
+      route.path.map(path => network.routers.position_of(path.port.neighbor))
+    })
+
+    if table.is_settled() { expect cycles.find(hops).is_empty() }
+    if tick >= 150 { expect table.is_settled() }
   }
 
-  expect destination.table.routes[1..].map(route => route.path?.cost.to_int(:down))
+  expect table.routes[1..].map(route => route.path?.cost.to_int(:down))
     == shortest_costs(network)[0][1..].map(cost => some(cost))
 }

@@ -2,7 +2,7 @@
 import cli
 import io
 import system
-import ./emulation { Run }
+import ./engine { Run }
 import ./mesh { Mesh, Tick }
 import ./report
 import ./routing { Margin, Policy }

@@ -3,7 +3,8 @@ import parallel
 import unicode
 import ./convergence { Times }
 import ./drift { Drift }
-import ./emulation { Event, Flap, Run, Summary }
+import ./emulation { Summary }
+import ./engine { Event, Flap, Run }
 import ./loops { Loop }
 import ./mesh { Mesh, Millis, Tick }
 import ./routing { Loss, Path, Policy }

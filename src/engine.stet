@@ -1,0 +1,101 @@
+// Holds the routes to every destination, and moves them on a tick at a time.
+import idmap { Id }
+import ./convergence
+import ./drift { Drift }
+import ./loops { Loop }
+import ./mesh { Mesh, Router, Tick }
+import ./routing { Cause, Path, Policy, Round, Table }
+
+pub data Run { seed: u64, ticks: Tick, policy: Policy }
+
+pub data Flap { tick: Tick, router: Id<Router>, cause: Cause, new_path: Path? }
+
+pub data Event { destination: Id<Router>, kind: EventKind }
+
+pub type EventKind =
+  | flap(Flap)
+  | ended_loop(Loop)
+  | open_loop(Loop)  // It was still there when the run ended.
+
+// All that's kept about the routes to one destination. No destination affects another.
+pub type Destination {
+  pub readonly table: Table,
+  pub readonly loops: loops.Tracker = loops.Tracker.new(),
+  pub readonly timer: convergence.Timer = convergence.Timer.new(),
+}
+
+// A run that's under way. Other modules can only change it by `advance`.
+pub type Engine {
+  pub readonly network: read Mesh,
+  pub readonly run: Run,
+  pub readonly noise: Drift,
+  pub readonly destinations: List<Destination>,
+  pub readonly tick: Tick = 0,  // the next one to run
+}
+  claim every destination in @destinations { destination.table.fits(@network) }
+
+pub fn Engine.new(network: Mesh, run: Run) -> Engine {
+  destinations = network.routers.ids().map(id => Destination { table: Table.new(network, id) })
+  Engine { network, run, noise: Drift.new(network, run.seed), destinations }
+}
+
+// Runs one tick. Returns the loops that it broke, and then its flaps.
+pub fn Engine.advance(edit self) -> List<Event> {
+  links = @noise.states_at(@network, @tick)
+  round = Round { network: @network, links, policy: @run.policy, tick: @tick }
+  var events = List<Event>()
+  for edit destination in @destinations {
+    for ended in destination.advance(round) {
+      events.push(Event { destination: destination.table.destination, kind: :ended_loop(ended) })
+    }
+  }
+
+  for destination in @destinations { add_flaps(edit events, destination.table, round) }
+
+  @tick += 1
+  events
+}
+
+// Returns the loops that are there at the latest tick.
+pub fn Engine.open_loops(self) -> List<Event> {
+  @destinations.flat_map(destination => destination.loops.open.map(open => Event {
+    destination: destination.table.destination,
+    kind: :open_loop(open),
+  }))
+}
+
+// Runs one round, and returns the loops that it broke.
+fn Destination.advance(edit self, round: Round) -> List<Loop> {
+  proved require @table.fits(round.network)
+
+  claim @table.fits(round.network)
+
+  // The loops are the cycles of the table as it is after this round.
+  claim @loops.shows(next_hops(round.network, @table), round.tick)
+
+  @table = @table.after(round)
+  @timer.observe(@table.is_settled())
+  @loops.observe(next_hops(round.network, @table), round.tick)
+}
+
+fn next_hops(network: Mesh, table: Table) -> List<Size?> {
+  claim result.size == table.routes.size
+  claim every index, route in table.routes {
+    if route.path is some(path) {
+      result[index] is some(hop) and network.routers.id_at(hop) == path.port.neighbor
+    } else {
+      result[index] is none
+    }
+  }
+
+  table.routes.map(route => route.path.map(path => network.routers.position_of(path.port.neighbor)))
+}
+
+fn add_flaps(edit events: List<Event>, table: Table, round: Round) {
+  for index, route in table.routes {
+    :flapped(cause) = route.step else continue
+    router = round.network.routers.id_at(index)
+    flap = Flap { tick: round.tick, router, cause, new_path: route.path }
+    events.push(Event { destination: table.destination, kind: :flap(flap) })
+  }
+}
