@@ -9,6 +9,12 @@ pub data LinkState { latency: Latency, is_up: Bool }
 pub type Drift { pub readonly noises: List<perlin.Noise> }
 
 pub fn Drift.new(network: Mesh, seed: u64) -> Drift {
+  // Each link drifts at the pace of its own period.
+  claim result.noises.size == network.links.values.size
+  claim every index, link in network.links.values {
+    identical(result.noises[index].grid_spacing, F64(link.profile.period))
+  }
+
   Drift { noises: network.links.values.map(link => noise_for(network, link, seed)) }
 }
 

@@ -6,6 +6,8 @@ import ./loops { Loop }
 import ./mesh { Mesh, Router, Tick }
 import ./routing { Cause, Path, Policy, Round, Table }
 
+part engine_rules
+
 pub data Run { seed: u64, ticks: Tick, policy: Policy }
 
 pub data Flap { tick: Tick, router: Id<Router>, cause: Cause, new_path: Path? }
@@ -35,12 +37,34 @@ pub type Engine {
   claim every destination in @destinations { destination.table.fits(@network) }
 
 pub fn Engine.new(network: Mesh, run: Run) -> Engine {
+  claim identical(result.network, network) and result.run == run and result.tick == 0
+  claim identical(result.noise, Drift.new(network, run.seed))
+
+  // Every router is a destination, with no routes and no loops yet.
+  claim result.destinations.size == network.routers.values.size
+  claim every index, destination in result.destinations {
+    destination.table.destination == network.routers.id_at(index)
+      and destination.table.is_blank()
+      and destination.loops.open.is_empty()
+  }
+
   destinations = network.routers.ids().map(id => Destination { table: Table.new(network, id) })
   Engine { network, run, noise: Drift.new(network, run.seed), destinations }
 }
 
 // Runs one tick. Returns the loops that it broke, and then its flaps.
 pub fn Engine.advance(edit self) -> List<Event> {
+  claim @tick == old @tick + 1 and @destinations.size == (old @destinations).size
+  claim @run == old @run and identical(@network, old @network) and identical(@noise, old @noise)
+
+  // Each destination has had one round, with the run's margin and hold-down, on this tick's links.
+  claim if @noise.states_at(@network, old @tick) returns links {
+    round = Round { network: @network, links, policy: @run.policy, tick: old @tick }
+    every index, destination in @destinations {
+      destination.follows((old @destinations)[index], round)
+    }
+  }
+
   links = @noise.states_at(@network, @tick)
   round = Round { network: @network, links, policy: @run.policy, tick: @tick }
   var events = List<Event>()
@@ -68,10 +92,8 @@ pub fn Engine.open_loops(self) -> List<Event> {
 fn Destination.advance(edit self, round: Round) -> List<Loop> {
   proved require @table.fits(round.network)
 
-  claim @table.fits(round.network)
-
-  // The loops are the cycles of the table as it is after this round.
-  claim @loops.shows(next_hops(round.network, @table), round.tick)
+  claim @table.fits(round.network) and @follows(old self, round)
+  claim result == @loops.ended_since(old @loops)
 
   @table = @table.after(round)
   @timer.observe(@table.is_settled())
@@ -79,14 +101,7 @@ fn Destination.advance(edit self, round: Round) -> List<Loop> {
 }
 
 fn next_hops(network: Mesh, table: Table) -> List<Size?> {
-  claim result.size == table.routes.size
-  claim every index, route in table.routes {
-    if route.path is some(path) {
-      result[index] is some(hop) and network.routers.id_at(hop) == path.port.neighbor
-    } else {
-      result[index] is none
-    }
-  }
+  claim result == hops_of(network, table)
 
   table.routes.map(route => route.path.map(path => network.routers.position_of(path.port.neighbor)))
 }

@@ -29,7 +29,7 @@ pub proof fn only_loops_have_too_many_hops(
 // The first table is empty, and each round leads by the rules from one table to the next.
 pub spec fn is_history(network: Mesh, tables: [Table], rounds: [Round]) -> Bool {
   tables.size == rounds.size + 1
-    and (every route in tables[0].routes { route.path is none })
+    and tables[0].is_blank()
     and (every table in tables {
       table.fits(network) and table.destination == tables[0].destination
     })

@@ -48,7 +48,7 @@ pub data Round { network: read Mesh, links: [LinkState], policy: Policy, tick: T
 // Returns a table in which no router has a route yet.
 pub fn Table.new(network: Mesh, destination: Id<Router>) -> Table {
   claim result.fits(network) and result.destination == destination
-  claim every route in result.routes { route.path is none and route.last_flap is none }
+  claim result.is_blank()
 
   Table { destination, routes: List.filled(network.routers.size(), Route {}) }
 }

@@ -9,6 +9,11 @@ pub spec fn Table.fits(self, network: Mesh) -> Bool {
   }
 }
 
+// No router has a route, or has ever had one.
+pub spec fn Table.is_blank(self) -> Bool {
+  every route in @routes { route.path is none and route.last_flap is none }
+}
+
 // It's right for the router at this index to go from its route in `table` to `after`.
 pub spec fn obeys_rules(table: Table, round: Round, index: Int, after: Route) -> Bool {
   if not (0 <= index < table.routes.size and index < round.network.routers.values.size) {
