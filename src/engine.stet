@@ -65,16 +65,28 @@ pub fn Engine.advance(edit self) -> List<Event> {
     }
   }
 
+  // Each loop that it broke and each flap is returned once, and nothing else is.
+  claim result
+    == ended_events(old @destinations, @destinations)
+      + flap_events(@network, @destinations, old @tick)
+
+  spec before = @destinations
   links = @noise.states_at(@network, @tick)
   round = Round { network: @network, links, policy: @run.policy, tick: @tick }
   var events = List<Event>()
-  for edit destination in @destinations {
-    for ended in destination.advance(round) {
-      events.push(Event { destination: destination.table.destination, kind: :ended_loop(ended) })
-    }
+  for index, edit destination in @destinations {
+    invariant @destinations[index..] == before[index..]
+    invariant events == ended_events(before, @destinations[..index])
+
+    events.append(destination.advance(round))
   }
 
-  for destination in @destinations { add_flaps(edit events, destination.table, round) }
+  for index, destination in @destinations {
+    invariant events
+      == ended_events(before, @destinations) + flap_events(@network, @destinations[..index], @tick)
+
+    add_flaps(edit events, destination.table, round)
+  }
 
   @tick += 1
   events
@@ -82,6 +94,8 @@ pub fn Engine.advance(edit self) -> List<Event> {
 
 // Returns the loops that are there at the latest tick.
 pub fn Engine.open_loops(self) -> List<Event> {
+  claim result == open_events(@destinations)
+
   @destinations.flat_map(destination => destination.loops.open.map(open => Event {
     destination: destination.table.destination,
     kind: :open_loop(open),
@@ -89,15 +103,16 @@ pub fn Engine.open_loops(self) -> List<Event> {
 }
 
 // Runs one round, and returns the loops that it broke.
-fn Destination.advance(edit self, round: Round) -> List<Loop> {
+fn Destination.advance(edit self, round: Round) -> List<Event> {
   proved require @table.fits(round.network)
 
   claim @table.fits(round.network) and @follows(old self, round)
-  claim result == @loops.ended_since(old @loops)
+  claim result == loops_broken(old self, self)
 
   @table = @table.after(round)
   @timer.observe(@table.is_settled())
-  @loops.observe(next_hops(round.network, @table), round.tick)
+  broken = @loops.observe(next_hops(round.network, @table), round.tick)
+  broken.map(ended => Event { destination: @table.destination, kind: :ended_loop(ended) })
 }
 
 fn next_hops(network: Mesh, table: Table) -> List<Size?> {
@@ -107,6 +122,8 @@ fn next_hops(network: Mesh, table: Table) -> List<Size?> {
 }
 
 fn add_flaps(edit events: List<Event>, table: Table, round: Round) {
+  claim events == old events + flaps_marked_in(round.network, table, round.tick)
+
   for index, route in table.routes {
     :flapped(cause) = route.step else continue
     router = round.network.routers.id_at(index)
