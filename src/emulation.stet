@@ -18,8 +18,33 @@ pub data Summary {
 // Passes each event to `notify`, in order of time. A loop's time is its last tick. It uses no port,
 // so what happens depends on the arguments alone.
 pub fn emulate<E>(network: Mesh, run: Run, notify: fn(Event) fails E) -> Summary uses nothing {
+  // There's one engine, for this mesh and run, and it runs each tick in turn.
+  claim Engine.new.calls.size <= 1
+  claim before Engine.advance(state) {
+    identical(state.network, network)
+      and state.run == run
+      and state.tick == Engine.advance.calls.size
+  }
+
+  // Each tick's events are announced, and then the loops that are open after the last.
+  claim before Engine.open_loops(state) { state.tick == run.ticks }
+  claim before announce_all(events, _, _) {
+    if announce_all.calls.size < run.ticks {
+      Engine.advance.calls.size == announce_all.calls.size + 1
+        and last Engine.advance returned latest
+        and latest == events
+    } else {
+      last Engine.open_loops returned open and open == events
+    }
+  }
+
+  claim if succeeds { announce_all.calls.size == run.ticks + 1 }
+
   var summary = Summary {}, state = Engine.new(network, run)
-  for _ in 0..run.ticks {
+  for tick in 0..run.ticks {
+    invariant state.tick == tick and state.run == run and identical(state.network, network)
+    invariant Engine.advance.calls.size == tick and announce_all.calls.size == tick
+
     announce_all(state.advance(), edit summary, notify)
     for destination in state.destinations { summary.count_routes(destination.table) }
   }
@@ -30,11 +55,18 @@ pub fn emulate<E>(network: Mesh, run: Run, notify: fn(Event) fails E) -> Summary
 }
 
 fn announce_all<E>(events: [Event], edit summary: Summary, notify: fn(Event) fails E) {
+  // Each is passed on once, in order.
+  claim before announce(event, _) { events.get(announce.calls.size) == event }
+  claim if succeeds { announce.calls.size == events.size }
+
   for event in events {
     summary.count_event(event)
-    notify(event)
+    announce(event, notify)
   }
 }
+
+// Claims can't see the calls of a closure, so every call of `notify` has to go through here.
+fn announce<E>(event: Event, notify: fn(Event) fails E) { notify(event) }
 
 fn Summary.count_event(edit self, event: Event) {
   match event.kind {

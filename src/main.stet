@@ -49,6 +49,13 @@ fn load(file: cli.File) -> Mesh {
 }
 
 fn write_report(options: Options, write: fn(Str) fails io.Error) {
+  // `run` goes by the settings on the command line.
+  claim before report.events(_, given, _) {
+    options.command is :run(_, setting)
+      and (given.seed, given.ticks) == (options.seed, options.ticks)
+      and (given.policy.margin, given.policy.hold_down) == (setting.margin, setting.hold_down)
+  }
+
   Options { seed, ticks, .. } = options
   match options.command {
     :run(file, setting) => {

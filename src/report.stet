@@ -28,6 +28,10 @@ pub fn latencies<E>(network: Mesh, seed: u64, ticks: Tick, write: fn(Str) fails 
 
 // Writes a line for each flap and each loop, and then the summary.
 pub fn events<E>(network: Mesh, run: Run, write: fn(Str) fails E) uses nothing {
+  claim before emulation.emulate(emulated, given, _) {
+    identical(emulated, network) and given == run
+  }
+
   summary = emulation.emulate(network, run, event => write("{event_line(network, event)}\n"))
   if summary.flaps + summary.loops > 0 { write("\n") }
   write(summary_table([(run.policy, summary)]))
