@@ -58,6 +58,19 @@ pub type Mesh {
       }
     }
   }
+  // Each link has a port at both ends, so routing overlooks none.
+  claim every id: Id<Link> {
+    if @links.has(id) {
+      (a, b) = @links.at(id).ends
+      @routers.has(a)
+        and @routers.at(a).ports.has(Port { link: id, neighbor: b })
+        and @routers.has(b)
+        and @routers.at(b).ports.has(Port { link: id, neighbor: a })
+    }
+  }
+  // A router's ports lead to different routers, so a change of port is a change of next hop.
+  claim every router in @routers.values { router.ports.all_distinct(port => port.neighbor) }
+  claim every link in @links.values { link.ends.0 != link.ends.1 }
 
 pub type Refusal =
   | repeated_router(Text)
