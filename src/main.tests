@@ -178,6 +178,15 @@ test "latencies follows the seed" with scenarios {
   })
 }
 
+test "compare tries the margins and hold-downs that its help gives as the defaults" with scenarios {
+  with_topology(ring, () => {
+    help = run_command("compare --help").stdout
+    expect help.contains("(0,1,2,5 by default)") and help.contains("(0 by default)")
+    expect run_command("compare net --ticks 20")
+      == run_command("compare net --ticks 20 --margins 0,1,2,5 --hold-downs 0")
+  })
+}
+
 test "a list with a wrong item is refused" with scenarios {
   with_topology(ring, () => {
     list = each("1,", "1,-1", "0.0001", "x")

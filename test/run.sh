@@ -58,5 +58,13 @@ expect_exit 0 "$PROGRAM" compare slow --seed 18446744073709551615 \
 expect_exit 2 "$PROGRAM" latencies missing
 expect_text err 'no such file or folder'
 
+# A report that couldn't be written in full isn't a success.
+if [ -w /dev/full ]; then
+  for command in run compare latencies; do
+    expect_exit 3 sh -c '"$PROGRAM" "$1" net > /dev/full' sh "$command"
+    expect_text err 'the output is incomplete'
+  done
+fi
+
 expect_exit 0 "$PROGRAM" --help
 expect_text out usage
