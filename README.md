@@ -75,16 +75,25 @@ A destination is *settled* at a tick when no path to it changes, and no router i
 | unrouted | ticks that lost routes spent with no path, added up |
 | mean-ms | the mean cost that routers had for their paths; it leaves out lost routes, so read it beside `unrouted` |
 
-Memory grows with the square of the number of routers, and time with routers × links × ticks. A grid of 49 routers runs about 5,000 ticks a second. One of 1,024 runs about 10, in 115 MB.
+Memory grows with the square of the number of routers, and time with routers × links × ticks. A grid of 49 routers runs about 5,000 ticks a second. One of 1,024 runs about 10, in about 120 MB.
 
 ## What's proved, and what's tested
 
 Proved, for every mesh and setting:
-- In a round of routing, a route whose path isn't lost keeps its next hop, or moves to a path that beats it by more than the margin. It does move when that's so, unless it's in hold-down, and in hold-down it takes no new next hop.
-- A next hop is always a neighbor, over a link that's up. Each change of next hop is marked in the routing table with its true cause, and nothing else is.
-- Every latency is between its link's floor and ceiling.
-- The loops that are recorded for a tick are cycles of that tick's next hops, and every router on such a cycle is in one. A loop keeps its first tick for as long as it lasts.
+- **The run.** It starts with no routes. Each tick gives every destination one round of routing, with the run's margin and hold-down, on that tick's links. `run` takes its settings from its options.
+- **The margin and hold-down.** A route whose path isn't lost keeps its next hop, or moves to a path that beats it by more than the margin. It does move when that's so, unless it's in hold-down, and in hold-down it takes no new next hop.
+- **Paths.** A next hop is always a neighbor, over a link that's up. A path's cost and hops are those that its next hop had at the tick before, plus that link's. A path is lost only for one of the four causes above, and one that's lost for too many hops really has passed some router twice.
+- **Flaps.** Each change of next hop but the first makes one event, with its tick, its true cause and its new path. Nothing else makes a flap.
+- **Loops.** A tick's loops are exactly the cycles of its next hops, each once, with its members in the order of their hops. A loop keeps its first tick for as long as it lasts, and makes one event, when it breaks or when the run ends.
+- **Links.** Every latency is between its link's floor and ceiling, and a link is down just at the ticks that it lists. Its noise is given its own `period`.
+
+The proofs begin at the mesh and the options as they were read. They go a tick at a time, and end where `emulation.announce` is given each event, once and in order. They don't say that a run finishes: array bounds and overflow are checked at run time where they aren't proved, and so are the ranges of the settings.
 
 The compiler checks that the emulation and its reports use no clock, no random numbers and no input but the file and the options, so those decide the report.
 
-Only tested: reading the file, the smoothness of the drift, giving each round its own tick's latencies, turning the marked flaps and recorded loops into lines that list each once, and the summary. Whole runs are compared with a plain model, and calm meshes with their shortest paths. Array bounds and overflow are checked at run time where they aren't proved.
+Only tested:
+- **Turning events into lines, and the summary.** Whole runs are compared line by line with a plain model, which shares only the file's reader and the links' latencies with the program. Calm meshes are compared with their shortest paths.
+- **The noise:** that it's smooth, stays within `drift`, and swings and peaks as often as this page says.
+- **That a file and a seed give the report that earlier releases gave.** Some latencies, the examples above and a large mesh's report are compared with recorded ones.
+- **`compare` and `latencies`:** that they pass on their options, and print the right rows.
+- Reading the file and the options, the exit codes, and which of two equal paths wins.
