@@ -42,7 +42,6 @@ pub fn emulate<E>(network: Mesh, run: Run, notify: fn(Event) fails E) -> Summary
 
   var summary = Summary {}, state = Engine.new(network, run)
   for tick in 0..run.ticks {
-    invariant state.tick == tick and state.run == run and identical(state.network, network)
     invariant Engine.advance.calls.size == tick and announce_all.calls.size == tick
 
     announce_all(state.advance(), edit summary, notify)

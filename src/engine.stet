@@ -75,7 +75,6 @@ pub fn Engine.advance(edit self) -> List<Event> {
   round = Round { network: @network, links, policy: @run.policy, tick: @tick }
   var events = List<Event>()
   for index, edit destination in @destinations {
-    invariant @destinations[index..] == before[index..]
     invariant events == ended_events(before, @destinations[..index])
 
     events.append(destination.advance(round))

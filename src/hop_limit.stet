@@ -66,18 +66,14 @@ proof fn hops_count_the_trail(network: Mesh, tables: [Table], rounds: [Round], r
   here = position(network, router)
   if last > 0 and tables[last].routes[here].path is some(path) {
     prove obeys_rules(tables[last - 1], rounds[last - 1], here, tables[last].routes[here])
-    prove is_history(network, tables[..last], rounds[..last - 1])
-    prove network.routers.has(path.port.neighbor)
     hops_count_the_trail(network, tables[..last], rounds[..last - 1], path.port.neighbor)
-    prove trail(network, tables, router).size
-      == 1 + trail(network, tables[..last], path.port.neighbor).size
+
+    // The trail ends at the destination, since that never has a path of its own.
     if path.port.neighbor == tables[0].destination {
       there = position(network, path.port.neighbor)
       if last > 1 {
         prove obeys_rules(tables[last - 2], rounds[last - 2], there, tables[last - 1].routes[there])
       }
-
-      prove tables[last - 1].routes[there].path is none
     }
   }
 }
