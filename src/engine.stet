@@ -73,21 +73,19 @@ pub fn Engine.advance(edit self) -> List<Event> {
   spec before = @destinations
   links = @noise.states_at(@network, @tick)
   round = Round { network: @network, links, policy: @run.policy, tick: @tick }
-  var events = List<Event>()
+  var broken = List<Event>(), events = List<Event>()
   for index, edit destination in @destinations {
-    invariant events == ended_events(before, @destinations[..index])
+    invariant broken == ended_events(before, @destinations[..index])
+    invariant events == flap_events(@network, @destinations[..index], @tick)
 
-    events.append(destination.advance(round))
-  }
+    broken.append(destination.advance(round))
 
-  for index, destination in @destinations {
-    invariant events
-      == ended_events(before, @destinations) + flap_events(@network, @destinations[..index], @tick)
-
+    // The table is still in the cache here. A loop of its own for this is slower on a large mesh.
     add_flaps(edit events, destination.table, round)
   }
 
   @tick += 1
+  events.replace_range(0, 0, broken)  // There are far more flaps, so this saves a copy of them.
   events
 }
 
