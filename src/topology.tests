@@ -15,6 +15,11 @@ test "comments, blank lines, tabs, CR LF and a byte-order mark are allowed" {
   expect network.links.size() == 1
 }
 
+test "a comment ends at a CR that has no LF after it" {
+  network = parse("# A mesh\rrouter a b\rlink a b base=1\r")
+  expect (network.routers.size(), network.links.size()) == (2, 1)
+}
+
 test "a link's options come in any order" {
   expect profile_of("down=7 ceiling=20 period=60 base=10.5 down=100..150 floor=8 drift=0.125")
     == Profile {
