@@ -20,6 +20,33 @@ test "a comment ends at a CR that has no LF after it" {
   expect (network.routers.size(), network.links.size()) == (2, 1)
 }
 
+table Ending | text: Str {
+  lf         | "\n"
+  cr_lf      | "\r\n"
+  cr         | "\r"
+}
+
+// What surrounds the words of one line.
+data Layout { is_indented: Bool, comment: Text?, ending: Ending }
+
+fn laid_out(words: Str, layout: Layout) -> Text {
+  indent = if layout.is_indented { "\t" } else { "" }
+  comment = layout.comment.map(text => "#{text.replace("\r", "").replace("\n", "")}") else ""
+  "{indent}{words} {comment}{layout.ending.text}"
+}
+
+test "every line counts, and keeps its number, however the lines are laid out" (
+  layouts: [Layout; 6],
+) {
+  lines = ["", "router a b", "router c", "link a b base=1", "", "link b c base=2 down=3"]
+  file = List.filled_by(lines.size, index => laid_out(lines[index], layouts[index])).join("")
+  (network, plain) = (parse(file), parse(lines.join("\n")))
+  expect network.routers.values.map(router => router.name) == ["a", "b", "c"]
+  expect network.links.values.map(link => link.profile)
+    == plain.links.values.map(link => link.profile)
+  expect mistake_in("{file}router a") == "7: there's already a router named a"
+}
+
 test "a link's options come in any order" {
   expect profile_of("down=7 ceiling=20 period=60 base=10.5 down=100..150 floor=8 drift=0.125")
     == Profile {
