@@ -23,6 +23,7 @@
 - A loop's line comes at its last tick, after that tick's flaps, and begins with the member that was declared first. A loop that's there at the last tick is marked as still open, and is counted.
 - A loop is its destination and its members in order. If either changes, or it breaks and forms again, that's a new loop.
 - Two routers have at most one link, and no link joins a router to itself. A router's name is any word with no `#` and no control character.
+- A line of the file ends at LF, CR LF or CR.
 - A default floor is never below 0, and a default ceiling is never above 1000000 ms.
 - A mesh needn't be connected. A route that has never existed doesn't count as unrouted, and doesn't hold up convergence.
 - A run has at most 10^12 ticks, since the noise loses precision not far beyond that.

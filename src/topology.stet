@@ -15,7 +15,7 @@ type Option = base | drift | floor | ceiling | period | down
 
 pub fn parse(text: Str) -> Mesh {
   var network = Mesh.new()
-  for index, line in text.trim_prefix("\u{feff}").lines() {
+  for index, line in with_lf_endings(text).trim_prefix("\u{feff}").lines() {
     (content, _) = line.cut('#')
     add_line(edit network, content.words().list()) catch e {
       message = match e {
@@ -29,6 +29,9 @@ pub fn parse(text: Str) -> Mesh {
 
   network
 }
+
+// A line may also end in a CR alone, which `lines` doesn't split at.
+fn with_lf_endings(text: Str) -> Text { text.replace("\r\n", "\n").replace("\r", "\n") }
 
 fn add_line(edit network: Mesh, words: [Str]) {
   match words {
