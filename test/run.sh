@@ -47,6 +47,15 @@ test "$counted" = "$(tail -n 1 first | awk '{ print $3, $4 }')"
 expect_exit 0 "$PROGRAM" compare grid --ticks 60 --margins 0,5,10 --seed 7
 test "$(tail -n 1 out | tr -s ' ')" = "$(tail -n 1 first | tr -s ' ')"
 
+# A long list of outages doesn't slow each tick. This takes under a second, or else minutes.
+awk 'BEGIN {
+  printf "router a b\nlink a b base=1"
+  for (i = 0; i < 300000; i++) printf " down=%d..%d", 5 * i + 1, 5 * i + 2
+  print ""
+}' > flaky
+expect_exit 0 timeout 30 "$PROGRAM" compare flaky --ticks 1500000 --margins 0
+test "$(tail -n 1 out | awk '{ print $3, $9 }')" = '1200000 1200000'
+
 # The largest values that are allowed don't overflow.
 printf 'router a b c\n' > slow
 for ends in 'a b' 'b c' 'c a'; do
