@@ -44,7 +44,7 @@ pub fn Drift.states_at(self, network: Mesh, tick: Tick) -> List<LinkState> {
   // A link is down just when its file says so.
   claim every index, link in network.links.values {
     result[index].is_up
-      == every outage in link.profile.outages { tick < outage.first or tick > outage.last }
+      == every outage in link.profile.downtime.outages { tick < outage.first or tick > outage.last }
   }
 
   // A tick takes a fixed amount of work for each link, however much the file says about it.
@@ -54,7 +54,7 @@ pub fn Drift.states_at(self, network: Mesh, tick: Tick) -> List<LinkState> {
     profile = network.links.values[index].profile
     LinkState {
       latency: latency_for(profile, @noises[index].sample(F64(tick), 0.0)),
-      is_up: not profile.outages.any(outage => outage.first <= tick <= outage.last),
+      is_up: not profile.downtime.has(tick),
     }
   })
 }

@@ -1,3 +1,4 @@
+import ./downtime { Downtime }
 import ./topology
 
 // The states of the file's last link, at each of the first ticks.
@@ -12,7 +13,15 @@ fn latencies(links: Str, seed: u64, ticks: Size = 2000) -> List<Latency> {
 }
 
 test "the noise scales the drift, as far as the floor and the ceiling" {
-  profile = Profile { base: 10, drift: 4, floor: 7, ceiling: 13.5, period: 100, outages: [] }
+  profile = Profile {
+    base: 10,
+    drift: 4,
+    floor: 7,
+    ceiling: 13.5,
+    period: 100,
+    downtime: Downtime.new([]),
+  }
+
   expect [-1.0, -0.5, 0.0, 0.25, 1.0].map(noise => latency_for(profile, noise))
     == [7, 8, 10, 11, 13.5]
 }

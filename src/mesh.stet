@@ -1,5 +1,6 @@
 // The routers, and the links between them.
 import idmap { Id, IdMap }
+import ./downtime { Downtime }
 
 // Milliseconds, to the microsecond. They're exact, so a tie with the margin really is a tie.
 pub type Millis = Decimal(3)
@@ -16,9 +17,6 @@ pub type Tick = Int where 0 <= it <= max_ticks, "must be from 0 to 1000000000000
 pub const min_period = 10
 pub type Period = Int where min_period <= it <= max_ticks
 
-// The link is down at both of these ticks, and all between.
-pub data Outage { first: Tick, last: Tick } where first <= last
-
 // How a link behaves over time.
 pub data Profile {
   base: Latency,
@@ -26,7 +24,7 @@ pub data Profile {
   floor: Latency,
   ceiling: Latency,
   period: Period,  // the noise's time scale: a swing takes about 1.2 periods, and a ripple 0.6
-  outages: List<Outage>,
+  downtime: Downtime,
 } where floor <= base <= ceiling
 
 // A link works in both directions, with the same latency.

@@ -1,5 +1,5 @@
 fn steady() -> Profile {
-  Profile { base: 5, drift: 0, floor: 5, ceiling: 5, period: 100, outages: [] }
+  Profile { base: 5, drift: 0, floor: 5, ceiling: 5, period: 100, downtime: Downtime.new([]) }
 }
 
 fn chain() -> Mesh {

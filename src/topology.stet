@@ -2,7 +2,8 @@
 //
 //     router hill mill  # Routers come before their links.
 //     link hill mill base=10 drift=4 floor=8 ceiling=20 period=60 down=100..150
-import ./mesh { Latency, Mesh, Outage, Period, Profile, Tick, max_latency, max_ticks, min_period }
+import ./downtime { Downtime, Outage }
+import ./mesh { Latency, Mesh, Period, Profile, Tick, max_latency, max_ticks, min_period }
 
 const default_period: Period = 100
 
@@ -81,7 +82,7 @@ fn parse_profile(words: [Str]) -> Profile {
   if floor > base { fail Problem { message: "floor is above base" } }
   if ceiling < base { fail Problem { message: "ceiling is below base" } }
 
-  Profile { base, drift, floor, ceiling, period, outages }
+  Profile { base, drift, floor, ceiling, period, downtime: Downtime.new(outages) }
 }
 
 fn parse_option(word: Str) -> (Option, Str) {

@@ -55,13 +55,20 @@ test "a link's options come in any order" {
       floor: 8,
       ceiling: 20,
       period: 60,
-      outages: [Outage { first: 7, last: 7 }, Outage { first: 100, last: 150 }],
+      downtime: Downtime.new([Outage { first: 7, last: 7 }, Outage { first: 100, last: 150 }]),
     }
 }
 
 test "by default, the floor and the ceiling are as far as the drift reaches" {
-  expect profile_of("base=10")
-    == Profile { base: 10, drift: 0, floor: 10, ceiling: 10, period: 100, outages: [] }
+  expect profile_of("base=10") == Profile {
+    base: 10,
+    drift: 0,
+    floor: 10,
+    ceiling: 10,
+    period: 100,
+    downtime: Downtime.new([]),
+  }
+
   expect profile_of("base=10 drift=4") is Profile { floor: 6, ceiling: 14, .. }
   expect profile_of("base=10 drift=1000000") is Profile { floor: 0, ceiling: 1_000_000, .. }
 }
