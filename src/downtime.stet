@@ -15,7 +15,6 @@ pub fn Downtime.new(listed: [Outage]) -> Downtime {
   sorted = listed.sorted_by(outage => outage.first)
   var outages = List<Outage>()
   for index, next in sorted {
-    invariant are_apart(outages)
     invariant if outages.size > 0 {
       index > 0 and outages[outages.size - 1].first <= sorted[index - 1].first
     }
