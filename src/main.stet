@@ -80,7 +80,8 @@ fn report_error(exit_code: u8, message: Str) -> u8 {
   io.report(exit_code, "flapmesh: {system.unquoted_line(message)}")
 }
 
-fn main() -> u8 {
+// With no clock, random numbers or variables, the options and the file decide the report.
+fn main() -> u8 uses Console, Env.args, Exit.quit, Log, Stdout, files.read {
   options = cli.read<Options>("flapmesh") catch e { return cli.report(e) }
   run(options) catch failure {
     return match failure {

@@ -14,7 +14,7 @@ data Problem { message: Text }
 
 type Option = base | drift | floor | ceiling | period | down
 
-pub fn parse(text: Str) -> Mesh {
+pub fn parse(text: Str) -> Mesh uses nothing {
   var network = Mesh.new()
   for index, line in with_lf_endings(text).trim_prefix("\u{feff}").lines() {
     (content, _) = line.cut('#')
