@@ -71,11 +71,13 @@ A destination is *settled* at a tick when no path to it changes, and no router i
 | flaps, loops | how many there were |
 | loop-ticks | how long the loops lasted, added up |
 | converge | ticks from the cold start until each destination had first settled, or `never` |
-| recover-mean, recover-max | ticks that a destination took to settle again after a disturbance; `+` marks one that the end of the run cut short, which isn't in the mean |
+| recover-mean, recover-max | ticks that a destination took to settle again after a disturbance; `+` marks one that the end of the run cut short, which isn't in the mean. Both leave out a destination that has never settled |
 | unrouted | ticks that lost routes spent with no path, added up |
 | mean-ms | the mean cost that routers had for their paths; it leaves out lost routes, so read it beside `unrouted` |
 
-Memory grows with the square of the number of routers, and time with routers × links × ticks. A grid of 49 routers runs about 5,000 ticks a second. One of 1,024 runs about 10, in about 120 MB.
+On a large or restless mesh, some route is nearly always moving. Then `converge` is `never`, and `recover-mean` comes from only the few recoveries that ended, so don't rank settings by it.
+
+Memory grows with the square of the number of routers, and time with routers × links × ticks. A grid of 49 routers runs about 5,000 ticks a second. One of 1,024 runs about 10, in about 120 MB. `compare` runs a setting on each core, and needs that memory for each.
 
 ## What's proved, and what's tested
 
@@ -85,15 +87,15 @@ Proved, for every mesh and setting:
 - **Paths.** A next hop is always a neighbor, over a link that's up. A path's cost and hops are those that its next hop had at the tick before, plus that link's. A path is lost only for one of the four causes above, and one that's lost for too many hops really has passed some router twice.
 - **Flaps.** Each change of next hop but the first makes one event, with its tick, its true cause and its new path. Nothing else makes a flap.
 - **Loops.** A tick's loops are exactly the cycles of its next hops, each once, with its members in the order of their hops. A loop keeps its first tick for as long as it lasts, and makes one event, when it breaks or when the run ends.
-- **Links.** Every latency is between its link's floor and ceiling, and a link is down just at the ticks that it lists. Its noise is given its own `period`.
+- **Links.** Every latency is between its link's floor and ceiling, and a link is down just at the ticks that it lists. A long list of outages doesn't add to a tick's work beyond a fixed limit.
 
 The proofs begin at the mesh and the options as they were read. They go a tick at a time, and end where `emulation.announce` is given each event, once and in order. They don't say that a run finishes: array bounds and overflow are checked at run time where they aren't proved, and so are the ranges of the settings.
 
-The compiler checks that the emulation and its reports use no clock, no random numbers and no input but the file and the options, so those decide the report.
+The compiler checks that the program uses no clock, no random numbers and no environment variables, and that the emulation has no input but the mesh and the options.
 
 Only tested:
 - **Turning events into lines, and the summary.** Whole runs are compared line by line with a plain model, which shares only the file's reader and the links' latencies with the program. Calm meshes are compared with their shortest paths.
-- **The noise:** that it's smooth, stays within `drift`, and swings and peaks as often as this page says.
+- **The noise:** that each link follows its own, and that it's smooth, stays within `drift`, and swings and peaks as often as this page says.
 - **That a file and a seed give the report that earlier releases gave.** Some latencies, the examples above and a large mesh's report are compared with recorded ones.
 - **`compare` and `latencies`:** that they pass on their options, and print the right rows.
 - Reading the file and the options, the exit codes, and which of two equal paths wins.
