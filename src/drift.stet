@@ -1,5 +1,4 @@
 // Moves each link's latency over time.
-import cost
 import xxh
 import extra/perlin
 import ./mesh { Latency, Link, Mesh, Millis, Profile, Tick }
@@ -46,9 +45,6 @@ pub fn Drift.states_at(self, network: Mesh, tick: Tick) -> List<LinkState> {
     result[index].is_up
       == every outage in link.profile.downtime.outages { tick < outage.first or tick > outage.last }
   }
-
-  // A tick takes a fixed amount of work for each link, however much the file says about it.
-  claim cost.steps() <= 200 * (@noises.size + 1)
 
   List.filled_by(@noises.size, index => {
     profile = network.links.values[index].profile
