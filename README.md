@@ -20,7 +20,7 @@ That prints a line for each event, such as these, and then a summary.
          2          0    366      2           2         3           1.2            7        12    8.811
          2         10    350      0           0         3           2.0           15       110    8.772
 
-`latencies` prints each link's latency at each tick, with tabs between, for plotting.
+`latencies` prints each link's latency at each tick, with tabs between, for plotting. Its columns are in the file's order.
 
     tmp/flapmesh latencies examples/valley.mesh --ticks 3
 
@@ -61,6 +61,8 @@ A flap is any change of next hop but the first, including to none and back. Its 
 | lost (poisoned reverse) | the next hop routes back through this router |
 | lost (too many hops) | the path has as many hops as there are routers, so it has been round a loop |
 | restored | a route that was lost has a path again |
+
+The limit on hops is the number of routers, so it never cuts off a real path. A loop can therefore last longer in a larger file, even if the other routers have no links: the same loop of three may last 2 ticks among 6 routers, and 96 among 100.
 
 ## The summary
 
