@@ -137,6 +137,19 @@ test "the summary says what a short run couldn't measure" with scenarios {
   })
 }
 
+test "a mean recovery of 29 ticks over 20 is rounded up" with scenarios {
+  half = """
+    router a b c
+    link a b base=1 down=3..4
+    link b c base=1 down=10..13 down=17..21
+    link a c base=1 down=3..7 down=10..12 down=17..18
+    """
+  with_topology(half, () => {
+    expect last_row("compare net --ticks 50 --margins 0 --hold-downs 0")
+      == "0 0 35 3 3 1 1.5 4 25 1.062"
+  })
+}
+
 test "a mesh with nothing to route converges at once" with scenarios {
   with_topology(each("", "router a", "router a b"), () => {
     expect last_row("run net") == "0 0 0 0 0 0 - - 0 -"
