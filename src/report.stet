@@ -107,9 +107,13 @@ fn summary_row(policy: Policy, summary: Summary) -> List<Text> {
   ]
 }
 
+type Tenths = Decimal(1)
+
 fn mean_recovery_text(times: Times) -> Text {
   if times.recoveries == 0 { return "-" }
-  (F64(times.recovery_ticks) / F64(times.recoveries)).to_fixed(1)
+  mean = Tenths.from_ratio(times.recovery_ticks, times.recoveries, :half_up)
+    else panic("a mean is no longer than the run")
+  "{mean}"
 }
 
 // A plus sign marks a recovery that was still going on when the run ended.
