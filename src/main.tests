@@ -150,9 +150,22 @@ test "a mean recovery of 29 ticks over 20 is rounded up" with scenarios {
   })
 }
 
-test "a mesh with nothing to route converges at once" with scenarios {
-  with_topology(each("", "router a", "router a b"), () => {
-    expect last_row("run net") == "0 0 0 0 0 0 - - 0 -"
+test "a file with no links is refused" with scenarios {
+  with_topology(each("", "# links to follow\n", "router a", "router a b\n"), () => {
+    command = each("run net", "compare net", "latencies net --ticks 2")
+    expect run_command(command) == refused("net: the file has no links")
+  })
+}
+
+test "a mistake on a line is reported before a lack of links" with scenarios {
+  with_topology("router a\nrouter a", () => {
+    expect run_command("run net") == refused("net:2: there's already a router named a")
+  })
+}
+
+test "a router with no links is fine in a file that has some" with scenarios {
+  with_topology("router a b alone\nlink a b base=1", () => {
+    expect last_row("run net") == "0 0 0 0 0 1 - - 0 1.000"
   })
 }
 
@@ -230,7 +243,7 @@ test "a file that's missing or wrong is refused" with scenarios {
 }
 
 test "a reader that goes away ends the tool with 141" with scenarios {
-  with_topology("router a", () => {
+  with_topology(ring, () => {
     process = start_command("latencies net")
     process.close_output()
     expect process.wait_for_exit(1m) == 141
