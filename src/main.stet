@@ -41,6 +41,11 @@ Sweep is cli.Cli {
 // Each case holds the message for the user.
 type Failure = bad_input(Text) | write_failed(Text)
 
+// Nothing is reported on a mesh that has no links, since it would look perfect.
+claim before report.events(network, _, _) { network.links.values.size > 0 }
+claim before report.comparison(network, _, _, _) { network.links.values.size > 0 }
+claim before report.latencies(network, _, _, _) { network.links.values.size > 0 }
+
 fn load(file: cli.File) -> Mesh {
   text = io.read_text(file.path()) catch e { fail Failure.bad_input("{e.unquoted()}") }
   topology.parse(text) catch e {
