@@ -2,7 +2,6 @@
 
 ## Open questions about the spec
 - **What is time to converge, when latencies never stop moving?** It's measured for each destination, as the ticks until its routes are settled: from the cold start, and again after each disturbance. That says little from about 100 routers up. A 14 × 14 grid with `base=10 drift=8` gives `never` for each default margin, and its `recover-mean` is 1.0 for margin 0 and 189.2 for margin 5, though margin 0 settles least. The alternative is to time convergence with the latencies held still.
-- **Should a file with no links be refused?** It's accepted, and gives no flaps and `converge` 0, so an empty file looks like a perfect mesh.
 
 ## Rules that must always hold
 1. A router moves a destination to a new next hop only if the new path beats the current one by more than the margin, or the current path has been lost.
@@ -31,4 +30,5 @@
 - A line of the file ends at LF, CR LF or CR.
 - A default floor is never below 0, and a default ceiling is never above 1000000 ms.
 - A mesh needn't be connected.
+- A mistake on a line is reported before a lack of links.
 - A run has at most 10^12 ticks, since the noise loses precision not far beyond that.

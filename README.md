@@ -32,7 +32,7 @@ That prints a line for each event, such as these, and then a summary.
     link gateway ridge base=20 drift=16 floor=8 period=40 down=400..430
     link ridge mill base=1.5
 
-A link is the same in both directions. Latencies are in milliseconds, from 0 to 1000000, with up to three decimal places.
+A file with no links is refused, though a single router may have none. A link is the same in both directions. Latencies are in milliseconds, from 0 to 1000000, with up to three decimal places.
 
 | Option | Meaning | Default |
 |-|-|-|
@@ -84,7 +84,7 @@ Memory grows with the square of the number of routers, and time with routers × 
 ## What's proved, and what's tested
 
 Proved, for every mesh and setting:
-- **The run.** It starts with no routes. Each tick gives every destination one round of routing, with the run's margin and hold-down, on that tick's links. `run` takes its settings from its options.
+- **The run.** It starts with no routes. Each tick gives every destination one round of routing, with the run's margin and hold-down, on that tick's links. `run` takes its settings from its options. No command reports on a mesh that has no links.
 - **The margin and hold-down.** A route whose path isn't lost keeps its next hop, or moves to a path that beats it by more than the margin. It does move when that's so, unless it's in hold-down, and in hold-down it takes no new next hop.
 - **Paths.** A next hop is always a neighbor, over a link that's up. A path's cost and hops are those that its next hop had at the tick before, plus that link's. A path is lost only for one of the four causes above, and one that's lost for too many hops really has passed some router twice.
 - **Flaps.** Each change of next hop but the first makes one event, with its tick, its true cause and its new path. Nothing else makes a flap.

@@ -48,9 +48,15 @@ claim before report.latencies(network, _, _, _) { network.links.values.size > 0 
 
 fn load(file: cli.File) -> Mesh {
   text = io.read_text(file.path()) catch e { fail Failure.bad_input("{e.unquoted()}") }
-  topology.parse(text) catch e {
+  network = topology.parse(text) catch e {
     fail Failure.bad_input("{file.text()}:{e.line_number}: {e.message}")
   }
+
+  if network.links.size() == 0 {
+    fail Failure.bad_input("{file.text()}: the file has no links")
+  }
+
+  network
 }
 
 fn write_report(options: Options, write: fn(Str) fails io.Error) {
