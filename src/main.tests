@@ -137,6 +137,100 @@ test "the summary says what a short run couldn't measure" with scenarios {
   })
 }
 
+fn restless_grid() -> Text {
+  names = "abcde".char_list().flat_map(row => List.filled_by(5, column => "{row}{column}"))
+  var text = "router {names.join(" ")}\n"
+  for index, name in names {
+    if index < 20 {
+      text.add("link {name} {names[index + 5]} base=10 drift=8 period=10\n")
+    }
+
+    if index % 5 < 4 {
+      text.add("link {name} {names[index + 1]} base=10 drift=8 period=10\n")
+    }
+  }
+
+  text
+}
+
+test "on a restless mesh, the settings that settle least have the longest times" with scenarios {
+  with_topology(restless_grid(), () => {
+    expected = """
+      margin  hold-down  flaps  loops  loop-ticks  converge  recover-mean  recover-max  unrouted  mean-ms
+           0          0  15637     33          33         8        171.3+         192+         0   29.213
+           0         10   6647      2           2         8        192.0+         192+       120   31.924
+           2          0  11540      8           8         8         82.1+         192+         0   29.336
+           2         10   6035      1           1         8        165.4+         192+        30   31.637
+           5          0   7693      0           0         8         22.4+         192+         0   29.868
+           5         10   4835      0           0         8         47.1+         192+         0   31.482
+          20          0    366      0           0         8          2.1+            9         0   33.138
+          20         10    347      0           0         8          2.1+            9         0   33.170
+      """
+    expect run_command("compare net --ticks 200 --margins 0,2,5,20 --hold-downs 0,10")
+      == CommandResult { stdout: "{expected}\n" }
+  })
+}
+
+// The router a finds a better path to d at tick 1, and a better one still at tick 2.
+const steps = """
+  router a b c e d
+  link a d base=10
+  link a b base=4
+  link b d base=4
+  link a c base=1
+  link c e base=1
+  link e d base=1
+  """
+
+test "converge depends on the margin and the hold-down" with scenarios {
+  with_topology(steps, () => {
+    expected = """
+      margin  hold-down  flaps  loops  loop-ticks  converge  recover-mean  recover-max  unrouted  mean-ms
+           0          0      4      0           0         3             -            -         0    2.847
+           0          5      4      0           0         7             -            -         0    2.949
+           0         30      2      0           0     never             -            -         0    3.306
+           2          0      2      0           0         3             -            -         0    2.857
+           2          5      2      0           0         3             -            -         0    2.857
+           2         30      2      0           0         3             -            -         0    2.857
+      """
+    expect run_command("compare net --ticks 20 --margins 0,2 --hold-downs 0,5,30")
+      == CommandResult { stdout: "{expected}\n" }
+  })
+}
+
+test "a link that's down from the start doesn't change converge" with scenarios {
+  with_topology("router a b\nlink a b base=1 down=0..4", () => {
+    expected = """
+      margin  hold-down  flaps  loops  loop-ticks  converge  recover-mean  recover-max  unrouted  mean-ms
+           0          0      0      0           0         1           1.0            1         0    1.000
+      """
+    expect run_command("run net --ticks 10 --margin 0 --hold-down 0")
+      == CommandResult { stdout: "{expected}\n" }
+  })
+}
+
+test "a recovery that's cut short counts, and marks the times that it's in" with scenarios {
+  with_topology("router a b\nlink a b base=1 down=3 down=16", () => {
+    expected = """
+      tick 3  flap  b to a: lost (link down): via a => no route
+      tick 3  flap  a to b: lost (link down): via b => no route
+      tick 7  flap  b to a: restored: no route => via a (1.000 ms)
+      tick 7  flap  a to b: restored: no route => via b (1.000 ms)
+      tick 16  flap  b to a: lost (link down): via a => no route
+      tick 16  flap  a to b: lost (link down): via b => no route
+
+      margin  hold-down  flaps  loops  loop-ticks  converge  recover-mean  recover-max  unrouted  mean-ms
+           0          4      6      0           0         1          4.5+            5        16    1.000
+      """
+    expect run_command("run net --ticks 20 --margin 0 --hold-down 4")
+      == CommandResult { stdout: "{expected}\n" }
+
+    // One tick later it ties with the longest, and at the next it has ended.
+    expect last_row("run net --ticks 21 --hold-down 4") == "0 4 8 0 0 1 5.0+ 5+ 16 1.000"
+    expect last_row("run net --ticks 22 --hold-down 4") == "0 4 8 0 0 1 5.0 5 16 1.000"
+  })
+}
+
 test "a mean recovery of 29 ticks over 20 is rounded up" with scenarios {
   half = """
     router a b c
@@ -189,7 +283,7 @@ test "the examples in README.md print what it shows" with scenarios {
     expected = """
       margin  hold-down  flaps  loops  loop-ticks  converge  recover-mean  recover-max  unrouted  mean-ms
            0          0    832     52          61         3           1.6           13        48    8.730
-           0         10    628     13          20         3           3.8           54       744    8.515
+           0         10    628     13          20         3          3.9+           54       744    8.515
            2          0    366      2           2         3           1.2            7        12    8.811
            2         10    350      0           0         3           2.0           15       110    8.772
       """
