@@ -2,6 +2,7 @@
 // module, and calls nothing else of the program's.
 import ./cycles
 import ./drift { Drift }
+import ./mesh { Tick }
 import ./report
 import ./routing { Policy, Round }
 import ./topology
@@ -174,14 +175,20 @@ fn loop_lines(rows: [LoopRow], tick: Int, run: Run) -> List<Text> {
   lines
 }
 
-fn modeled(network: Mesh, run: Run) -> (List<Text>, Summary) {
-  var flaps_by_tick = List<List<Text>>(), loop_ticks = List<LoopRow>()
-  var models = List.filled_by(names.size, destination => Model {
+fn cold_models() -> List<Model> {
+  List.filled_by(names.size, destination => Model {
     destination,
     known: List.filled(names.size, none),
     flapped_at: List.filled(names.size, none),
   })
+}
 
+fn still_links(network: Mesh) -> List<drift.LinkState> {
+  network.links.values.map(link => drift.LinkState { latency: link.profile.base, is_up: true })
+}
+
+fn modeled(network: Mesh, run: Run) -> (List<Text>, Summary) {
+  var flaps_by_tick = List<List<Text>>(), loop_ticks = List<LoopRow>(), models = cold_models()
   for tick in 0..run.ticks {
     states = Drift.new(network, run.seed).states_at(network, tick)
     var flaps = List<Text>()
@@ -204,28 +211,41 @@ fn modeled(network: Mesh, run: Run) -> (List<Text>, Summary) {
     routed_ticks: costs.size,
     cost_micros: costs.sum(),
     unrouted_ticks: models.sum(model => model.unrouted),
-    times: modeled_times(models),
+    times: modeled_times(models, modeled_converge(network, run)),
   }
 
   (lines, summary)
 }
 
-fn modeled_times(models: [Model]) -> convergence.Times {
-  var cold_starts = List<Int>(), ended = List<Int>(), open = List<Int>()
+// Runs every destination of the still mesh together, until all are settled at the same tick.
+fn modeled_converge(network: Mesh, run: Run) -> Tick? {
+  var models = cold_models()
+  for tick in 0..run.ticks {
+    for edit model in models {
+      _ = model.step(network, still_links(network), run.policy, tick)
+    }
+
+    if models.all(model => model.history.ends_with(".")) { return tick }
+  }
+
+  none
+}
+
+fn modeled_times(models: [Model], converge: Tick?) -> convergence.Times {
+  var lengths = List<Int>(), cut_short = List<Int>()
   for model in models {
-    spells = model.history.split('.').map(spell => Int(spell.size))
-    if spells.size == 1 { continue }
-    cold_starts.push(spells[0])
-    ended.append(spells[1..spells.size - 1].filter(spell => spell > 0))
-    open.push(spells[spells.size - 1])
+    first = converge else continue
+    spells = model.history[first..].split('.').map(spell => Int(spell.size))
+    lengths.append(spells.filter(spell => spell > 0))
+    cut_short.push(spells[spells.size - 1])
   }
 
   convergence.Times {
-    cold_start: if cold_starts.size == models.size { cold_starts.max() } else { none },
-    recoveries: ended.size,
-    recovery_ticks: ended.sum(),
-    longest_recovery: ended.max() else 0,
-    longest_open_recovery: open.max() else 0,
+    cold_start: converge,
+    recoveries: lengths.size,
+    recovery_ticks: lengths.sum(),
+    longest_recovery: lengths.max() else 0,
+    longest_open_recovery: cut_short.max() else 0,
   }
 }
 
@@ -274,6 +294,36 @@ test "a run matches the model at whatever tick it ends" {
   expect emulated(stormy_mesh(), run) == modeled(stormy_mesh(), run)
 }
 
+// The next two don't depend on the model.
+test "the seed, the drift and the outages don't change converge" (
+  wires: List<Wire>,
+  seeds: (u64, u64),
+  margin: Small,
+  hold_down: Small,
+) {
+  policy = Policy { margin: mesh.Millis.units(margin * 500), hold_down }
+  steady = wires.map(wire => Wire { ..wire, drift: 0, outage: none })
+  first = emulate(mesh_of(wires), Run { seed: seeds.0, ticks: 35, policy }, _ => {})
+  second = emulate(mesh_of(steady), Run { seed: seeds.1, ticks: 35, policy }, _ => {})
+  expect first.times.cold_start == second.times.cold_start
+}
+
+test "a mesh that flaps never looks calm: each tick with a flap is in a recovery" (
+  wires: List<Wire>,
+  seed: u64,
+  hold_down: Small,
+) {
+  var flaps = Set<(Tick, Size)>()
+  network = mesh_of(wires)
+  run = Run { seed, ticks: 60, policy: Policy { margin: 0, hold_down } }
+  summary = emulate(network, run, event => if event.kind is :flap(flap) {
+    flaps.add((flap.tick, network.routers.position_of(event.destination)))
+  })
+
+  expect summary.times.cold_start is some(converge)
+    and summary.times.recovery_ticks >= flaps.count(((tick, _)) => tick >= converge)
+}
+
 // The cost in milliseconds of the shortest path between each two routers, by Floyd and Warshall.
 fn shortest_costs(network: Mesh) -> List<List<Int>> {
   var costs = List.filled_by(names.size, from => {
@@ -306,8 +356,7 @@ test "once the links are calm, every route settles on a shortest path and stays 
   network = mesh_of(wires)
   policy = Policy { margin: 0, hold_down }
   noise = Drift.new(network, 1)
-  calm =
-    network.links.values.map(link => drift.LinkState { latency: link.profile.base, is_up: true })
+  calm = still_links(network)
   var table = Table.new(network, network.routers.id_at(0))
   for tick in 0..200 {
     links = if tick < 25 { noise.states_at(network, tick) } else { calm }
