@@ -1,7 +1,7 @@
 # Notes
 
 ## Open questions about the spec
-- **What is time to converge, when latencies never stop moving?** It's measured for each destination, as the ticks until its routes are settled: from the cold start, and again after each disturbance. That says little from about 100 routers up. A 14 × 14 grid with `base=10 drift=8` gives `never` for each default margin, and its `recover-mean` is 1.0 for margin 0 and 189.2 for margin 5, though margin 0 settles least. The alternative is to time convergence with the latencies held still.
+None.
 
 ## Rules that must always hold
 1. A router moves a destination to a new next hop only if the new path beats the current one by more than the margin, or the current path has been lost.
@@ -11,6 +11,8 @@
 5. Every flap is reported, once, with its tick and its true cause.
 6. A next hop is always a neighbor, over a link that's up.
 7. A router that's in hold-down takes no new next hop.
+8. `converge` depends only on the routers, the links' bases and order, the margin, the hold-down and the run's length.
+9. From tick `converge` onward, each tick at which a destination isn't settled counts in exactly one recovery.
 
 ## Other rules that a user would notice
 - Hold-down starts at every flap, and is for one router and one destination. It delays a second move, and it also leaves a lost route unreplaced for that long, as in RIP.
@@ -23,6 +25,8 @@
 - Of new paths that cost the same, the one whose first link comes first in the file wins.
 - If a path is lost for several reasons at once, its cause is the first of them in README.md's table.
 - Moves to a better path during the cold start count as flaps.
+- The still mesh, on which `converge` is timed, adds nothing to any event line or other count.
+- A recovery is cut short if its destination isn't settled at the run's last tick.
 - A loop's line comes at its last tick, after that tick's flaps, and begins with the member that was declared first. A loop that's there at the last tick is marked as still open, and is counted.
 - A loop is its destination and its members in order. If either changes, or it breaks and forms again, that's a new loop.
 - Two routers have at most one link, and no link joins a router to itself. A router's name is any word with no `#` and no control character.

@@ -16,7 +16,7 @@ That prints a line for each event, such as these, and then a summary.
 
     margin  hold-down  flaps  loops  loop-ticks  converge  recover-mean  recover-max  unrouted  mean-ms
          0          0    832     52          61         3           1.6           13        48    8.730
-         0         10    628     13          20         3           3.8           54       744    8.515
+         0         10    628     13          20         3          3.9+           54       744    8.515
          2          0    366      2           2         3           1.2            7        12    8.811
          2         10    350      0           0         3           2.0           15       110    8.772
 
@@ -68,16 +68,21 @@ The limit on hops is the number of routers, so it never cuts off a real path. A 
 
 A destination is *settled* at a tick when no path to it changes, and no router is waiting out a hold-down to change one.
 
+A *recovery* is an unbroken stretch of ticks at which one destination isn't settled. Only ticks from `converge` onward count, that tick included, so a stretch that's already under way counts from there. One that the end of the run cuts short counts with the ticks that it has had, even if its destination has never settled.
+
 | Column | Meaning |
 |-|-|
 | flaps, loops | how many there were |
 | loop-ticks | how long the loops lasted, added up |
-| converge | ticks from the cold start until each destination had first settled, or `never` |
-| recover-mean, recover-max | ticks that a destination took to settle again after a disturbance; `+` marks one that the end of the run cut short, which isn't in the mean. Both leave out a destination that has never settled |
+| converge | the first tick at which every destination is settled on the *still mesh*, which starts cold, with the row's margin and hold-down, and has every link up and at its `base` throughout; `never` if that isn't among the run's ticks |
+| recover-mean | the mean length of all recoveries, to the nearest tenth, with a half going up; it ends in `+` if any was cut short |
+| recover-max | the longest recovery; it ends in `+` if one of that length was cut short |
 | unrouted | ticks that lost routes spent with no path, added up |
 | mean-ms | the mean cost that routers had for their paths; it leaves out lost routes, so read it beside `unrouted` |
 
-On a large or restless mesh, some route is nearly always moving. Then `converge` is `never`, and `recover-mean` comes from only the few recoveries that ended, so don't rank settings by it.
+`recover-mean` and `recover-max` are `-` if there's no recovery, or if `converge` is `never`. For `never`, give the run more `--ticks`.
+
+**On a drifting mesh, rank settings by `recover-mean`,** where lower is better, and use `recover-max` for the worst case. `converge` only compares cold starts, since the seed, the drift and the outages don't affect it. A larger margin usually settles sooner by keeping slower paths, and `mean-ms` shows what that costs.
 
 Memory grows with the square of the number of routers, and time with routers × links × ticks. A grid of 49 routers runs about 5,000 ticks a second. One of 1,024 runs about 10, in about 120 MB. `compare` runs a setting on each core, and needs that memory for each.
 

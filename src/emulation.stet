@@ -12,7 +12,7 @@ pub data Summary {
   routed_ticks: Int = 0,    // one for each route that has a path, at each tick
   cost_micros: i128 = 0,    // what the routers believed those paths to cost
   unrouted_ticks: Int = 0,  // one for each route that's lost and not yet restored, at each tick
-  times: convergence.Times = convergence.combine([]),
+  times: convergence.Times = convergence.combine(none, []),
 }
 
 // Passes each event to `notify`, in order of time. A loop's time is its last tick. It uses no port,
@@ -49,7 +49,8 @@ pub fn emulate<E>(network: Mesh, run: Run, notify: fn(Event) fails E) -> Summary
   }
 
   announce_all(state.open_loops(), edit summary, notify)
-  summary.times = convergence.combine(state.destinations.map(destination => destination.timer))
+  timers = state.destinations.map(destination => destination.timer)
+  summary.times = convergence.combine(state.converge, timers)
   summary
 }
 

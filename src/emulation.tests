@@ -241,7 +241,7 @@ fn modeled_times(models: [Model], converge: Tick?) -> convergence.Times {
   }
 
   convergence.Times {
-    cold_start: converge,
+    converge,
     recoveries: lengths.size,
     recovery_ticks: lengths.sum(),
     longest_recovery: lengths.max() else 0,
@@ -305,7 +305,7 @@ test "the seed, the drift and the outages don't change converge" (
   steady = wires.map(wire => Wire { ..wire, drift: 0, outage: none })
   first = emulate(mesh_of(wires), Run { seed: seeds.0, ticks: 35, policy }, _ => {})
   second = emulate(mesh_of(steady), Run { seed: seeds.1, ticks: 35, policy }, _ => {})
-  expect first.times.cold_start == second.times.cold_start
+  expect first.times.converge == second.times.converge
 }
 
 test "a mesh that flaps never looks calm: each tick with a flap is in a recovery" (
@@ -320,7 +320,7 @@ test "a mesh that flaps never looks calm: each tick with a flap is in a recovery
     flaps.add((flap.tick, network.routers.position_of(event.destination)))
   })
 
-  expect summary.times.cold_start is some(converge)
+  expect summary.times.converge is some(converge)
     and summary.times.recovery_ticks >= flaps.count(((tick, _)) => tick >= converge)
 }
 

@@ -5,6 +5,7 @@ import ./drift { Drift }
 import ./loops { Loop }
 import ./mesh { Mesh, Router, Tick }
 import ./routing { Cause, Path, Policy, Round, Table }
+import ./still_mesh
 
 part engine_rules
 
@@ -31,6 +32,7 @@ pub type Engine {
   pub readonly network: read Mesh,
   pub readonly run: Run,
   pub readonly noise: Drift,
+  pub readonly converge: Tick?,  // Recoveries count from this tick, and not at all if it's none.
   pub readonly destinations: List<Destination>,
   pub readonly tick: Tick = 0,  // the next one to run
 }
@@ -48,8 +50,9 @@ pub fn Engine.new(network: Mesh, run: Run) -> Engine {
       and destination.loops.open.is_empty()
   }
 
+  converge = still_mesh.converge(network, run.policy, run.ticks)
   destinations = network.routers.ids().map(id => Destination { table: Table.new(network, id) })
-  Engine { network, run, noise: Drift.new(network, run.seed), destinations }
+  Engine { network, run, noise: Drift.new(network, run.seed), converge, destinations }
 }
 
 // Runs one tick. Returns the loops that it broke, and then its flaps.
@@ -73,12 +76,13 @@ pub fn Engine.advance(edit self) -> List<Event> {
   spec before = @destinations
   links = @noise.states_at(@network, @tick)
   round = Round { network: @network, links, policy: @run.policy, tick: @tick }
+  is_timed = @converge is some(first) and first <= @tick
   var broken = List<Event>(), events = List<Event>()
   for index, edit destination in @destinations {
     invariant broken == ended_events(before, @destinations[..index])
     invariant events == flap_events(@network, @destinations[..index], @tick)
 
-    broken.append(destination.advance(round))
+    broken.append(destination.advance(round, is_timed))
 
     // The table is still in the cache here. A loop of its own for this is slower on a large mesh.
     add_flaps(edit events, destination.table, round)
@@ -100,14 +104,14 @@ pub fn Engine.open_loops(self) -> List<Event> {
 }
 
 // Runs one round, and returns the loops that it broke.
-fn Destination.advance(edit self, round: Round) -> List<Event> {
+fn Destination.advance(edit self, round: Round, is_timed: Bool) -> List<Event> {
   proved require @table.fits(round.network)
 
   claim @table.fits(round.network) and @follows(old self, round)
   claim result == loops_broken(old self, self)
 
   @table = @table.after(round)
-  @timer.observe(@table.is_settled())
+  if is_timed { @timer.observe(@table.is_settled()) }
   broken = @loops.observe(next_hops(round.network, @table), round.tick)
   broken.map(ended => Event { destination: @table.destination, kind: :ended_loop(ended) })
 }

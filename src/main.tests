@@ -133,7 +133,7 @@ test "the summary says what a short run couldn't measure" with scenarios {
   with_topology(ring, () => {
     expect last_row("run net --ticks 0") == "0 0 0 0 0 never - - 0 -"
     expect last_row("run net --ticks 1") == "0 0 0 0 0 never - - 0 1.125"
-    expect last_row("run net --ticks 7").starts_with("0 0 6 1 1 2 1.0 2+ 8 ")
+    expect last_row("run net --ticks 7").starts_with("0 0 6 1 1 2 1.3+ 2+ 8 ")
   })
 }
 

@@ -99,7 +99,7 @@ fn summary_row(policy: Policy, summary: Summary) -> List<Text> {
     "{summary.flaps}",
     "{summary.loops}",
     "{summary.loop_ticks}",
-    if summary.times.cold_start is some(ticks) { "{ticks}" } else { "never" },
+    if summary.times.converge is some(tick) { "{tick}" } else { "never" },
     mean_recovery_text(summary.times),
     longest_recovery_text(summary.times),
     "{summary.unrouted_ticks}",
@@ -109,20 +109,18 @@ fn summary_row(policy: Policy, summary: Summary) -> List<Text> {
 
 type Tenths = Decimal(1)
 
+// Here and in the longest, a plus sign says that the end of the run cut a recovery short.
 fn mean_recovery_text(times: Times) -> Text {
   if times.recoveries == 0 { return "-" }
   mean = Tenths.from_ratio(times.recovery_ticks, times.recoveries, :half_up)
     else panic("a mean is no longer than the run")
-  "{mean}"
+  if times.longest_open_recovery > 0 { "{mean}+" } else { "{mean}" }
 }
 
-// A plus sign marks a recovery that was still going on when the run ended.
 fn longest_recovery_text(times: Times) -> Text {
-  if times.longest_open_recovery > 0 and times.longest_open_recovery >= times.longest_recovery {
-    return "{times.longest_open_recovery}+"
-  }
-
-  if times.recoveries == 0 { "-" } else { "{times.longest_recovery}" }
+  if times.recoveries == 0 { return "-" }
+  longest = times.longest_recovery
+  if times.longest_open_recovery == longest { "{longest}+" } else { "{longest}" }
 }
 
 fn mean_cost_text(summary: Summary) -> Text {

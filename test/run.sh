@@ -41,7 +41,7 @@ if cmp -s first other; then echo "the seed made no difference"; exit 1; fi
 # It's also the report that earlier releases gave.
 test "$(sed '$d' first | cksum)" = '3473913818 4130096' || { echo "the events have changed"; exit 1; }
 tail -n 1 first > row
-expect_text row '    10          0  47637     66          66     never             -          34+        14  104.464'
+expect_text row '    10          0  47637     66          66        38         21.5+          22+        14  104.464'
 
 # The summary counts the lines above it, and compare agrees with it on several threads.
 counted=$(awk '$3 == "flap" { f++ } $3 == "loop" { l++ } END { print f, l }' first)
