@@ -294,6 +294,21 @@ test "a run matches the model at whatever tick it ends" {
   expect emulated(stormy_mesh(), run) == modeled(stormy_mesh(), run)
 }
 
+// The program skips the still mesh's idle ticks, and the model runs them all.
+test "converge matches the model with long hold-downs, down to the last tick of the run" (
+  wires: List<Wire>,
+  hold_down: Small,
+) {
+  // With bases this far apart, a router often finds several better paths in turn.
+  network = mesh_of(wires.map(wire => Wire { ..wire, base: if wire.base > 2 { 6 } else { 0 } }))
+  policy = Policy { margin: 0, hold_down: 3 * hold_down }
+  tick = modeled_converge(network, Run { seed: 1, ticks: 1000, policy }) else panic("it settles")
+  for ticks in [tick, tick + 1] {
+    times = emulate(network, Run { seed: 1, ticks, policy }, _ => {}).times
+    expect times.converge == if tick < ticks { some(tick) } else { none }
+  }
+}
+
 // The next two don't depend on the model.
 test "the seed, the drift and the outages don't change converge" (
   wires: List<Wire>,
