@@ -94,6 +94,8 @@ Proved, for every mesh and setting:
 - **Paths.** A next hop is always a neighbor, over a link that's up. A path's cost and hops are those that its next hop had at the tick before, plus that link's. A path is lost only for one of the four causes above, and one that's lost for too many hops really has passed some router twice.
 - **Flaps.** Each change of next hop but the first makes one event, with its tick, its true cause and its new path. Nothing else makes a flap.
 - **Loops.** A tick's loops are exactly the cycles of its next hops, each once, with its members in the order of their hops. A loop keeps its first tick for as long as it lasts, and makes one event, when it breaks or when the run ends.
+- **Recoveries.** From `converge` onward, each tick at which a destination is marked as unsettled counts in exactly one of its recoveries, and no earlier tick does. Each destination's number of recoveries, their total, the longest and the one that's under way are right for those marks.
+- **The still mesh.** Each of its rounds has the run's margin and hold-down, and every link up and at its `base`. A `converge` that's a number is among the run's ticks.
 - **Links.** Every latency is between its link's floor and ceiling, and a link is down just at the ticks that it lists.
 
 The proofs begin at the mesh and the options as they were read. They go a tick at a time, and end where `emulation.announce` is given each event, once and in order. They don't say that a run finishes: array bounds and overflow are checked at run time where they aren't proved, and so are the ranges of the settings.
@@ -102,8 +104,9 @@ The compiler checks that the program uses no clock, no random numbers and no env
 
 Only tested:
 - **Turning events into lines, and the summary.** Whole runs are compared line by line with a plain model, which shares only the file's reader and the links' latencies with the program. Calm meshes are compared with their shortest paths.
+- **`converge`, and which ticks are settled.** The same model checks that a destination is marked as unsettled at the right ticks, and that `converge` is the first tick at which all are settled on the still mesh. Other tests check that the seed, the drift and the outages don't change it. Adding up the destinations' recoveries, the rounding and the `+` are only tested too.
 - **The noise:** that each link follows its own, and that it's smooth, stays within `drift`, and swings and peaks as often as this page says.
 - **That a file and a seed give the report that earlier releases gave.** Some latencies, the examples above and a large mesh's report are compared with recorded ones.
 - **`compare` and `latencies`:** that they pass on their options, and print the right rows.
-- **That a long list of outages doesn't slow a run.**
+- **That a long list of outages doesn't slow a run,** and that a long hold-down doesn't slow the still mesh.
 - Reading the file and the options, the exit codes, and which of two equal paths wins.

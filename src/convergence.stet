@@ -7,12 +7,46 @@ pub type Timer {
   pub readonly recovery_ticks: Int = 0,
   pub readonly longest_recovery: Int = 0,
   pub readonly open_recovery: Int = 0,  // the length of the one that's under way, or 0
+  pub readonly history: ProofOnly<List<Bool>> = proof_only([]),  // whether each tick was settled
+}
+  // Each unsettled tick counts once, and each unbroken stretch of them is one recovery.
+  claim @recovery_ticks == @history.count(is_settled => not is_settled)
+  claim @recoveries == stretch_count(@history)
+  claim @open_recovery == last_stretch(@history)
+  claim @longest_recovery == longest_stretch(@history)
+
+// How many unsettled ticks come first, or right after a settled one.
+spec fn stretch_count(history: [Bool]) -> Int {
+  is_settled = history.last() else return 0
+  earlier = history[..history.size - 1]
+  stretch_count(earlier) + if not is_settled and earlier.last() != false { 1 } else { 0 }
 }
 
-pub fn Timer.new() -> Timer { Timer {} }
+// How many unsettled ticks the history ends with.
+spec fn last_stretch(history: [Bool]) -> Int {
+  claim result >= 0
+
+  if history.last() == false { last_stretch(history[..history.size - 1]) + 1 } else { 0 }
+}
+
+spec fn longest_stretch(history: [Bool]) -> Int {
+  claim result >= 0
+
+  if history.size == 0 { return 0 }
+  max(longest_stretch(history[..history.size - 1]), last_stretch(history))
+}
+
+pub fn Timer.new() -> Timer {
+  claim result.history.size == 0
+
+  Timer {}
+}
 
 // Call this once for each tick that counts.
 pub fn Timer.observe(edit self, is_settled: Bool) {
+  claim @history == old @history + [is_settled]
+
+  @history = proof_only(@history + [is_settled])
   if is_settled {
     @open_recovery = 0
     return

@@ -42,12 +42,15 @@ pub fn Engine.new(network: Mesh, run: Run) -> Engine {
   claim identical(result.network, network) and result.run == run and result.tick == 0
   claim identical(result.noise, Drift.new(network, run.seed))
 
-  // Every router is a destination, with no routes and no loops yet.
+  claim result.converge == still_mesh.converge(network, run.policy, run.ticks)
+
+  // Every router is a destination, with no routes, no loops and no recoveries yet.
   claim result.destinations.size == network.routers.values.size
   claim every index, destination in result.destinations {
     destination.table.destination == network.routers.id_at(index)
       and destination.table.is_blank()
       and destination.loops.open.is_empty()
+      and destination.timer.history.size == 0
   }
 
   converge = still_mesh.converge(network, run.policy, run.ticks)
@@ -66,6 +69,12 @@ pub fn Engine.advance(edit self) -> List<Event> {
     every index, destination in @destinations {
       destination.follows((old @destinations)[index], round)
     }
+  }
+
+  // From `converge` onward, each destination's timer is told of this tick, once.
+  claim @converge == old @converge
+  claim every index, destination in @destinations {
+    destination.is_timed_after((old @destinations)[index], counts(@converge, old @tick))
   }
 
   // Each loop that it broke and each flap is returned once, and nothing else is.
@@ -108,6 +117,7 @@ fn Destination.advance(edit self, round: Round, is_timed: Bool) -> List<Event> {
   proved require @table.fits(round.network)
 
   claim @table.fits(round.network) and @follows(old self, round)
+  claim @is_timed_after(old self, is_timed)
   claim result == loops_broken(old self, self)
 
   @table = @table.after(round)

@@ -13,6 +13,17 @@ pub spec fn Destination.follows(self, before: Destination, round: Round) -> Bool
     and @loops.continues(before.loops, round.tick)
 }
 
+// Only the ticks from `converge` onward count in a recovery.
+pub spec fn counts(converge: Tick?, tick: Tick) -> Bool {
+  converge is some(first) and tick >= first
+}
+
+// If the tick counts, the timer has recorded whether the new table is settled.
+pub spec fn Destination.is_timed_after(self, before: Destination, does_count: Bool) -> Bool {
+  is_settled = every route in @table.routes { not route.is_news and route.step != :held }
+  @timer.history == before.timer.history + if does_count { [is_settled] } else { [] }
+}
+
 // The position of each router's next hop.
 spec fn hops_of(network: Mesh, table: Table) -> [Size?] {
   table.routes.map(route => {

@@ -23,6 +23,18 @@ fn first_settled_tick(
   policy: Policy,
   ticks: Tick,
 ) -> Tick? {
+  // Each round has the given margin and hold-down, and every link up and at its base.
+  claim before Table.after(_, round) {
+    identical(round.network, network)
+      and round.policy == policy
+      and round.links.size == network.links.values.size
+      and every index, link in network.links.values {
+        round.links[index].is_up and round.links[index].latency == link.profile.base
+      }
+  }
+
+  claim if result is some(tick) { tick < ticks }
+
   links = network.links.values.map(link => LinkState { latency: link.profile.base, is_up: true })
   var table = Table.new(network, destination), tick = 0
   while tick < ticks {
