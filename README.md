@@ -32,7 +32,7 @@ That prints a line for each event, such as these, and then a summary.
     link gateway ridge base=20 drift=16 floor=8 period=40 down=400..430
     link ridge mill base=1.5
 
-A file with no links is refused, though a single router may have none. A link is the same in both directions. Latencies are in milliseconds, from 0 to 1000000, with up to three decimal places.
+A file with no links is refused, though some of a file's routers may have none. A link is the same in both directions. Latencies are in milliseconds, from 0 to 1000000, with up to three decimal places.
 
 | Option | Meaning | Default |
 |-|-|-|

@@ -9,6 +9,18 @@ import ./routing { Policy, Round, Table }
 // With the links still, a destination that has settled stays settled. So each is run by itself, and
 // only until then, which needs far less time and memory than a second run of the whole mesh.
 pub fn converge(network: Mesh, policy: Policy, ticks: Tick) -> Tick? uses nothing {
+  // Each round has the given margin and hold-down, and every link up and at its base.
+  claim before Table.after(_, round) {
+    identical(round.network, network)
+      and round.policy == policy
+      and round.links.size == network.links.values.size
+      and every index, link in network.links.values {
+        round.links[index].is_up and round.links[index].latency == link.profile.base
+      }
+  }
+
+  claim if result is some(tick) { tick < ticks }
+
   var slowest: Tick? = none
   for destination in network.routers.ids() {
     slowest = max(slowest else 0, try first_settled_tick(network, destination, policy, ticks))
@@ -23,18 +35,6 @@ fn first_settled_tick(
   policy: Policy,
   ticks: Tick,
 ) -> Tick? {
-  // Each round has the given margin and hold-down, and every link up and at its base.
-  claim before Table.after(_, round) {
-    identical(round.network, network)
-      and round.policy == policy
-      and round.links.size == network.links.values.size
-      and every index, link in network.links.values {
-        round.links[index].is_up and round.links[index].latency == link.profile.base
-      }
-  }
-
-  claim if result is some(tick) { tick < ticks }
-
   links = network.links.values.map(link => LinkState { latency: link.profile.base, is_up: true })
   var table = Table.new(network, destination), tick = 0
   while tick < ticks {
