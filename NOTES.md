@@ -13,6 +13,9 @@ None.
 7. A router that's in hold-down takes no new next hop.
 8. `converge` depends only on the routers, the links' bases and order, the margin, the hold-down and the run's length.
 9. From tick `converge` onward, each tick at which a destination isn't settled counts in exactly one recovery.
+10. The setting that `choose` chooses is within both limits in every run, and no other setting that's `ok` has fewer flaps.
+11. Every probe is exactly one of delivered, looped and dropped, and none arrives faster than the cheapest way.
+12. Each run of `choose` has the flaps and loops that `run` reports for that seed and setting, whatever else is tried or probed.
 
 ## Other rules that a user would notice
 - Hold-down starts at every flap, and is for one router and one destination. It delays a second move, and it also leaves a lost route unreplaced for that long, as in RIP.
@@ -36,3 +39,8 @@ None.
 - A mesh needn't be connected.
 - A mistake on a line is reported before a lack of links.
 - A run has at most 10^12 ticks, since the noise loses precision not far beyond that.
+- A router that can reach a destination but hasn't yet learned a route to it still sends its probe, which is dropped.
+- A probe that leads into a loop is looped, even if its sender isn't a member.
+- `choose` ranks settings by their exact total of flaps, so two rows with the same `mean-flaps` needn't tie.
+- The worst run is found by the exact count of lost probes, and not by the rounded share. If none was lost, it's the first run.
+- `--to` a router that has no links is allowed, and leaves every row `unprobed`.
