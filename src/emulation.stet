@@ -1,7 +1,9 @@
 // Runs the routing over simulated time, and sums up what happens.
+import idmap { Id }
 import ./convergence
 import ./engine { Engine, Event, Run }
-import ./mesh { Mesh }
+import ./mesh { Mesh, Router }
+import ./probes { Tally }
 import ./routing { Table }
 
 // Apart from `times`, each figure is a total over all destinations and ticks.
@@ -12,12 +14,18 @@ pub data Summary {
   routed_ticks: Int = 0,    // one for each route that has a path, at each tick
   cost_micros: i128 = 0,    // what the routers believed those paths to cost
   unrouted_ticks: Int = 0,  // one for each route that's lost and not yet restored, at each tick
+  probes: Tally = Tally {},
   times: convergence.Times = convergence.combine(none, []),
 }
 
 // Passes each event to `notify`, in order of time. A loop's time is its last tick. It uses no port,
-// so what happens depends on the arguments alone.
-pub fn emulate<E>(network: Mesh, run: Run, notify: fn(Event) fails E) -> Summary uses nothing {
+// so what happens depends on the arguments alone. Probes go to the destinations in `probed`.
+pub fn emulate<E>(
+  network: Mesh,
+  run: Run,
+  notify: fn(Event) fails E,
+  probed: [Id<Router>] = [],
+) -> Summary uses nothing {
   // There's one engine, for this mesh and run, and it runs each tick in turn.
   claim Engine.new.calls.size <= 1
   claim before Engine.advance(state) {
@@ -46,6 +54,7 @@ pub fn emulate<E>(network: Mesh, run: Run, notify: fn(Event) fails E) -> Summary
 
     announce_all(state.advance(), edit summary, notify)
     for destination in state.destinations { summary.count_routes(destination.table) }
+    if probed.size > 0 and state.has_converged_by(tick) { summary.probes.probe(state, probed) }
   }
 
   announce_all(state.open_loops(), edit summary, notify)

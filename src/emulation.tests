@@ -339,19 +339,28 @@ test "a mesh that flaps never looks calm: each tick with a flap is in a recovery
     and summary.times.recovery_ticks >= flaps.count(((tick, _)) => tick >= converge)
 }
 
-// The cost in milliseconds of the shortest path between each two routers, by Floyd and Warshall.
-fn shortest_costs(network: Mesh) -> List<List<Int>> {
+const no_way = 1_000_000_000
+
+// The latency in microseconds of the link between each two routers, if there's one that's up.
+fn direct_costs(network: Mesh, states: [drift.LinkState]) -> List<List<Int>> {
   var costs = List.filled_by(names.size, from => {
-    List.filled_by(names.size, to => if from == to { 0 } else { 1_000_000 })
+    List.filled_by(names.size, to => if from == to { 0 } else { no_way })
   })
 
-  for link in network.links.values {
+  for index, link in network.links.values {
+    if not states[index].is_up { continue }
     a = network.routers.position_of(link.ends.0)
     b = network.routers.position_of(link.ends.1)
-    costs[a][b] = link.profile.base.to_int(:down)
-    costs[b][a] = link.profile.base.to_int(:down)
+    costs[a][b] = states[index].latency.units
+    costs[b][a] = states[index].latency.units
   }
 
+  costs
+}
+
+// The cost in microseconds of the shortest path between each two routers, by Floyd and Warshall.
+fn shortest_costs(network: Mesh, states: [drift.LinkState]) -> List<List<Int>> {
+  var costs = direct_costs(network, states)
   for via in 0..names.size {
     for from in 0..names.size {
       for to in 0..names.size {
@@ -384,6 +393,76 @@ test "once the links are calm, every route settles on a shortest path and stays 
     if tick >= 150 { expect table.is_settled() }
   }
 
-  expect table.routes[1..].map(route => route.path?.cost.to_int(:down))
-    == shortest_costs(network)[0][1..].map(cost => some(cost))
+  expect table.routes[1..].map(route => route.path?.cost.units)
+    == shortest_costs(network, calm)[0][1..].map(cost => some(cost))
+}
+
+// Sends each of a tick's probes to this destination, a hop at a time.
+fn Model.probe(self, network: Mesh, states: [drift.LinkState], edit tally: Tally) {
+  direct = direct_costs(network, states)
+  for sender, least in shortest_costs(network, states)[@destination] {
+    if sender == @destination or least == no_way { continue }
+    var trip: List<Int> = [sender], router = sender, micros = 0
+    while router != @destination and trip.count(each => each == router) == 1 {
+      hop = (@known[router] else break).through[0]
+      micros += direct[router][hop]
+      router = hop
+      trip.push(hop)
+    }
+
+    if router == @destination {
+      expect micros >= least
+      tally.delivered += 1
+      tally.extra_micros += micros - least
+    } else if @known[router] is none {
+      tally.dropped += 1
+    } else {
+      tally.looped += 1
+    }
+  }
+}
+
+fn modeled_probes(network: Mesh, run: Run, probed: [Int]) -> Tally {
+  var tally = Tally {}
+  converge = modeled_converge(network, run) else return tally
+  var models = cold_models().filter(model => probed.has(model.destination))
+  for tick in 0..run.ticks {
+    states = Drift.new(network, run.seed).states_at(network, tick)
+    for edit model in models {
+      _ = model.step(network, states, run.policy, tick)
+      if tick >= converge { model.probe(network, states, edit tally) }
+    }
+  }
+
+  tally
+}
+
+test "probes match the model, and change nothing else" (
+  wires: List<Wire>,
+  seed: u64,
+  margin: Small,
+  hold_down: Small,
+  only: Node?,
+) {
+  network = mesh_of(wires)
+  run = Run {
+    seed,
+    ticks: 35,
+    policy: Policy { margin: mesh.Millis.units(margin * 500), hold_down },
+  }
+
+  probed = List.filled_by(names.size, index => index).filter(index => index == (only else index))
+  expect emulate(network, run, _ => {}, probed.map(index => network.routers.id_at(index)))
+    == Summary { ..emulate(network, run, _ => {}), probes: modeled_probes(network, run, probed) }
+}
+
+test "a stormy run's probes match the model, and do meet every fate and a partition" {
+  network = stormy_mesh()
+  run = Run { seed: 1, ticks: 100, policy: Policy { margin: 0, hold_down: each(0, 1) } }
+  Summary { probes, times, .. } = emulate(network, run, _ => {}, network.routers.ids())
+  expect probes == modeled_probes(network, run, List.filled_by(names.size, index => index))
+  expect probes.looped > 0 and probes.dropped > 0 and probes.extra_micros > 0
+
+  // The router a is cut off from the other seven for ticks 9 to 18.
+  expect times.converge is some(first) and probes.sent() == (100 - first) * 8 * 7 - 10 * 2 * 7
 }

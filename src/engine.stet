@@ -1,7 +1,7 @@
 // Holds the routes to every destination, and moves them on a tick at a time.
 import idmap { Id }
 import ./convergence
-import ./drift { Drift }
+import ./drift { Drift, LinkState }
 import ./loops { Loop }
 import ./mesh { Mesh, Router, Tick }
 import ./routing { Cause, Path, Policy, Round, Table }
@@ -34,7 +34,8 @@ pub type Engine {
   pub readonly noise: Drift,
   pub readonly converge: Tick?,  // Recoveries count from this tick, and not at all if it's none.
   pub readonly destinations: List<Destination>,
-  pub readonly tick: Tick = 0,  // the next one to run
+  pub readonly links: List<LinkState> = [],  // as they were at the latest tick
+  pub readonly tick: Tick = 0,               // the next one to run
 }
   claim every destination in @destinations { destination.table.fits(@network) }
 
@@ -85,7 +86,7 @@ pub fn Engine.advance(edit self) -> List<Event> {
   spec before = @destinations
   links = @noise.states_at(@network, @tick)
   round = Round { network: @network, links, policy: @run.policy, tick: @tick }
-  is_timed = @converge is some(first) and first <= @tick
+  is_timed = @has_converged_by(@tick)
   var broken = List<Event>(), events = List<Event>()
   for index, edit destination in @destinations {
     invariant broken == ended_events(before, @destinations[..index])
@@ -97,9 +98,15 @@ pub fn Engine.advance(edit self) -> List<Event> {
     add_flaps(edit events, destination.table, round)
   }
 
+  @links = links
   @tick += 1
   events.replace_range(0, 0, broken)  // There are far more flaps, so this saves a copy of them.
   events
+}
+
+// Recoveries and probes count only at the ticks for which this is true.
+pub fn Engine.has_converged_by(self, tick: Tick) -> Bool {
+  @converge is some(first) and first <= tick
 }
 
 // Returns the loops that are there at the latest tick.
