@@ -1,0 +1,62 @@
+import ./topology
+
+const valley: Str = embed "../examples/valley.mesh"
+const plain = Policy { margin: 0, hold_down: 0 }
+
+fn outcome_of(tallies: [Tally]) -> Outcome {
+  sum_up(plain, 5, tallies.map(probes => Summary { flaps: 3, loops: 1, probes }))
+}
+
+test "counts are added up, and each worst figure comes from its own run" {
+  slow = Tally { delivered: 9, looped: 1, extra_micros: 18_000 }
+  lossy = Tally { delivered: 5, looped: 2, dropped: 3, extra_micros: 5 }
+  expect outcome_of([slow, lossy, lossy]) == Outcome {
+    policy: plain,
+    flaps: 9,
+    loops: 3,
+    probes: 30,
+    looped: 5,
+    dropped: 6,
+    worst_lost: 50,
+    worst_extra: 2,
+    worst_seed: 6,
+  }
+}
+
+test "the least loss or delay shows, and the worst run is found by exact counts" {
+  many = 4_000_000_000_000_000
+  outcome = outcome_of([
+    Tally { delivered: many - 1, dropped: 1, extra_micros: 1 },
+    Tally { delivered: many - 2, dropped: 2 },
+  ])
+
+  expect outcome.worst_lost == 0.001 and outcome.worst_extra == 0.001 and outcome.worst_seed == 6
+}
+
+test "a run that delivers nothing has no extra delay" {
+  outcome = outcome_of([Tally { looped: 200_000_000_000_000 }])
+  expect outcome.worst_lost == 100 and outcome.worst_extra == 0
+}
+
+test has_enough_seeds {
+  18446744073709551615, 1     => true
+  18446744073709551615, 2     => false
+  18446744073709541616, 10000 => true
+  18446744073709541617, 10000 => false
+}
+
+test "each setting is run with each seed, whatever else is tried or probed" {
+  network = topology.parse(valley)
+  policies = [plain, Policy { margin: 1, hold_down: 4 }]
+  probed = network.routers.ids()[..each(0, 1, 6)]
+  outcomes = try_all(network, Plan { first_seed: 7, runs: 3, ticks: 60, probed }, policies)
+  for index, policy in policies {
+    runs = [u64(7), 8, 9].map(seed => {
+      emulation.emulate(network, Run { seed, ticks: 60, policy }, _ => {})
+    })
+
+    expect outcomes[index].policy == policy
+    expect outcomes[index].flaps == runs.sum(run => run.flaps)
+    expect outcomes[index].loops == runs.sum(run => run.loops)
+  }
+}
