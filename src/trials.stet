@@ -9,7 +9,7 @@ import ./routing { Policy }
 
 pub type RunCount = Int where 1 <= it <= 10_000, "must be from 1 to 10000"
 
-type Thousandths = Decimal(3)
+pub type Thousandths = Decimal(3)
 pub type Percent = Thousandths where 0 <= it <= 100, "must be from 0 to 100"
 
 // The runs that each setting is given. Their seeds count up from the first.
