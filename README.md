@@ -20,11 +20,13 @@ That prints a line for each event, such as these, and then a summary.
          2          0    366      2           2         3           1.2            7        12    8.811
          2         10    350      0           0         3           2.0           15       110    8.772
 
+`choose` tries them over many seeds, and says which to use. See [Choosing a setting](#choosing-a-setting).
+
 `latencies` prints each link's latency at each tick, with tabs between, for plotting. Its columns are in the file's order.
 
     tmp/flapmesh latencies examples/valley.mesh --ticks 3
 
-`--help` after a command lists its options. The exit code is 2 for a wrong option or file, and 3 if output was lost.
+`--help` after a command lists its options. The exit code is 1 if `choose` finds no setting, 2 for a wrong option or file, and 3 if output was lost.
 
 ## The topology file
 
@@ -82,9 +84,54 @@ A *recovery* is an unbroken stretch of ticks at which one destination isn't sett
 
 `recover-mean` and `recover-max` are `-` if there's no recovery, or if `converge` is `never`. For `never`, give the run more `--ticks`.
 
-**On a drifting mesh, rank settings by `recover-mean`,** where lower is better, and use `recover-max` for the worst case. `converge` only compares cold starts, since the seed, the drift and the outages don't affect it. A larger margin usually settles sooner by keeping slower paths, and `mean-ms` shows what that costs.
+**To rank settings by how fast a drifting mesh settles, use `recover-mean`,** where lower is better, and `recover-max` for the worst case. `converge` only compares cold starts, since the seed, the drift and the outages don't affect it. A larger margin usually settles sooner by keeping slower paths, and `mean-ms` shows what that costs.
 
 Memory grows with the square of the number of routers, and time with routers × links × ticks. A grid of 49 routers runs about 5,000 ticks a second. One of 1,024 runs about 10, in about 120 MB. `compare` runs a setting on each core, and needs that memory for each.
+
+## Choosing a setting
+
+`choose` finds the setting with the fewest flaps among those that traffic can bear. It runs each margin with each hold-down over several seeds, and sends probes along the routes.
+
+    tmp/flapmesh choose examples/valley.mesh --margins 0,2,5,20 --hold-downs 0,10 --to gateway
+
+    margin  hold-down  mean-flaps  mean-loops  probes  looped  dropped  worst-lost-%  worst-extra-ms     verdict
+         0          0       758.3        35.0   49850    1717      670         6.761           0.156       lossy
+         0         10       618.6        12.4   49850     887     6538        19.399           1.340  lossy,slow
+         2          0       379.5         3.8   49850     203      207         1.465           0.301       lossy
+         2         10       362.9         1.5   49850     139     1305         5.838           0.843       lossy
+         5          0       247.8         1.4   49850      54      118         0.522           0.655      chosen
+         5         10       246.8         0.1   49850       3      526         2.047           0.895       lossy
+        20          0        28.9         1.1   49900      40       99         0.522           2.594        slow
+        20         10        32.6         0.0   49900       0      527         1.323           2.598  lossy,slow
+
+    use --margin 5 --hold-down 0 (worst run: --seed 1)
+
+A margin of 20 is far calmer here, but it slows traffic to the gateway by more than 1 ms. Without `--to` it would be chosen, since the short trips within the valley lower the mean. So name the destination that matters.
+
+The worst run is the first in which the chosen setting lost most probes. To see its flaps and loops, replay it, with the same `--ticks` if you gave any.
+
+    tmp/flapmesh run examples/valley.mesh --margin 5 --hold-down 0 --seed 1
+
+`choose` takes `compare`'s options, and these. Both limits may have up to three decimal places.
+
+| Option | Meaning | Default |
+|-|-|-|
+| `--runs N` | how many seeds to try, from 1 to 10000, counting up from `--seed` | 10 |
+| `--max-lost PERCENT` | the limit on `worst-lost-%`, from 0 to 100 | 1 |
+| `--max-extra MS` | the limit on `worst-extra-ms`, from 0 to 1000000 | 1 |
+| `--to ROUTER` | probe only this destination; flaps, loops and `converge` are still the whole mesh's | every router |
+
+At each tick from the setting's `converge` onward, each router sends a probe to each other router that it could reach over the links that are up. So a real partition counts against no setting. A probe follows that tick's next hops, and changes nothing. It's *delivered* if it arrives, *looped* if it comes to a router twice, and *dropped* if it meets a router with no route, its sender included. A delivered probe's *extra delay* is the sum of that tick's latencies along its way, less that of the cheapest way.
+
+| Column | Meaning |
+|-|-|
+| mean-flaps, mean-loops | per whole run, to the nearest tenth, with a half going up |
+| probes, looped, dropped | totals over all runs |
+| worst-lost-% | the highest share of one run's probes that were looped or dropped, rounded up |
+| worst-extra-ms | the highest mean extra delay of one run's delivered probes, rounded up; a run that delivers none has 0 |
+| verdict | `lossy`, `slow` or `lossy,slow` if a worst figure is above its limit, `unprobed` if there were no probes, and else `ok` or `chosen` |
+
+Of the `ok` rows, the one with the fewest flaps in all is `chosen`. Ties go to the lower `worst-lost-%`, then the lower `worst-extra-ms`, and then the earlier row. If no row is `ok`, the last line is `no setting is within the limits`. A row is `unprobed` if its `converge` is `never`, which more `--ticks` will mend, or if nothing could be reached.
 
 ## What's proved, and what's tested
 

@@ -2,12 +2,14 @@
 import cli
 import io
 import system
+import ./choice { Limits }
 import ./engine { Run }
-import ./mesh { Mesh, Tick }
+import ./mesh { Latency, Mesh, Tick }
 import ./report
 import ./routing { Margin, Policy }
 import ./sweep { HoldDowns, Margins }
 import ./topology
+import ./trials { Percent, Plan, RunCount }
 
 // Emulates distance-vector routing on a mesh whose link latencies drift.
 data Options {
@@ -17,9 +19,10 @@ data Options {
 }
 
 type Command =
-  | run(file: cli.File, Setting)    // report each flap and each loop, and sum them up
-  | compare(file: cli.File, Sweep)  // sum up each margin with each hold-down
-  | latencies(file: cli.File)       // print each link's latency at each tick
+  | run(file: cli.File, Setting)           // report each flap and each loop, and sum them up
+  | compare(file: cli.File, Sweep)         // sum up each margin with each hold-down
+  | choose(file: cli.File, Sweep, Search)  // find the calmest setting that traffic can bear
+  | latencies(file: cli.File)              // print each link's latency at each tick
 
 data Setting {
   margin: Margin = 0,   // how much faster a new path has to be
@@ -31,11 +34,22 @@ data Sweep {
   hold_downs: HoldDowns = HoldDowns { values: [0] },    // the hold-downs to try
 }
 
+data Search {
+  runs: RunCount = 10,     // how many seeds to try, counting up from --seed
+  max_lost: Percent = 1,   // the share of a run's probes that may be lost
+  max_extra: Latency = 1,  // the mean extra delay that a run's probes may have
+  to: cli.AnyText?,        // probe only this destination
+}
+
 Options is cli.Cli { command as "COMMAND" }
 Setting is cli.Cli { margin as "--margin MS", hold_down as "--hold-down TICKS" }
 
 Sweep is cli.Cli {
   margins as "--margins MS,...", hold_downs as "--hold-downs TICKS,..."
+}
+
+Search is cli.Cli {
+  max_lost as "--max-lost PERCENT", max_extra as "--max-extra MS", to as "--to ROUTER"
 }
 
 // Each case holds the message for the user.
@@ -44,6 +58,7 @@ type Failure = bad_input(Text) | write_failed(Text)
 // Nothing is reported on a mesh that has no links, since it would look perfect.
 claim before report.events(network, _, _) { network.links.values.size > 0 }
 claim before report.comparison(network, _, _, _) { network.links.values.size > 0 }
+claim before report.recommendation(network, _, _, _, _) { network.links.values.size > 0 }
 claim before report.latencies(network, _, _, _) { network.links.values.size > 0 }
 
 fn load(file: cli.File) -> Mesh {
@@ -59,7 +74,25 @@ fn load(file: cli.File) -> Mesh {
   network
 }
 
-fn write_report(options: Options, write: fn(Str) fails io.Error) {
+fn plan_for(network: Mesh, options: Options, search: Search) -> Plan {
+  if not trials.has_enough_seeds(options.seed, search.runs) {
+    fail Failure.bad_input("--seed and --runs would pass the largest seed, {u64.max_value()}")
+  }
+
+  probed = if search.to is some(name) {
+    [
+      network.router_named(name.text())
+        else fail Failure.bad_input("--to: the file has no router named {name.text()}"),
+    ]
+  } else {
+    network.routers.ids()
+  }
+
+  Plan { first_seed: options.seed, runs: search.runs, ticks: options.ticks, probed }
+}
+
+// Returns the exit code.
+fn write_report(options: Options, write: fn(Str) fails io.Error) -> u8 {
   // `run` goes by the settings on the command line.
   claim before report.events(_, given, _) {
     options.command is :run(_, setting)
@@ -77,14 +110,28 @@ fn write_report(options: Options, write: fn(Str) fails io.Error) {
       policies = sweep.policies(choices.margins, choices.hold_downs)
       write(report.comparison(load(file), seed, ticks, policies))
     }
+    :choose(file, choices, search) => {
+      network = load(file)
+      plan = plan_for(network, options, search)
+      policies = sweep.policies(choices.margins, choices.hold_downs)
+      limits = Limits { max_lost: search.max_lost, max_extra: search.max_extra }
+      if not report.recommendation(network, plan, policies, limits, write) { return 1 }
+    }
     :latencies(file) => report.latencies(load(file), seed, ticks, write)
   }
+
+  0
 }
 
-fn run(options: Options) {
-  io.with_stdout(add => write_report(options, text => add(text))) catch io.Error(e) {
+fn run(options: Options) -> u8 {
+  var exit_code: u8 = 0
+  io.with_stdout(add => {
+    exit_code = write_report(options, text => add(text))
+  }) catch io.Error(e) {
     fail Failure.write_failed("the output is incomplete: {e.text()}")
   }
+
+  exit_code
 }
 
 fn report_error(exit_code: u8, message: Str) -> u8 {
@@ -95,11 +142,9 @@ fn report_error(exit_code: u8, message: Str) -> u8 {
 fn main() -> u8 uses Console, Env.args, Exit.quit, Log, Stdout, files.read {
   options = cli.read<Options>("flapmesh") catch e { return cli.report(e) }
   run(options) catch failure {
-    return match failure {
+    match failure {
       :bad_input(message) => report_error(2, message)
       :write_failed(message) => report_error(3, message)
     }
   }
-
-  0
 }

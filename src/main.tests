@@ -246,7 +246,7 @@ test "a mean recovery of 29 ticks over 20 is rounded up" with scenarios {
 
 test "a file with no links is refused" with scenarios {
   with_topology(each("", "# links to follow\n", "router a", "router a b\n"), () => {
-    command = each("run net", "compare net", "latencies net --ticks 2")
+    command = each("run net", "compare net", "choose net", "latencies net --ticks 2")
     expect run_command(command) == refused("net: the file has no links")
   })
 }
@@ -289,6 +289,135 @@ test "the examples in README.md print what it shows" with scenarios {
       """
     expect run_command("compare net --margins 0,2 --hold-downs 0,10")
       == CommandResult { stdout: "{expected}\n" }
+  })
+}
+
+test "choose finds the calmest setting that's within the limits" with scenarios {
+  with_topology(valley, () => {
+    expected = """
+      margin  hold-down  mean-flaps  mean-loops  probes  looped  dropped  worst-lost-%  worst-extra-ms  verdict
+           0          0       758.3        35.0  299100    1717      670         1.127           0.025    lossy
+           0         10       618.6        12.4  299100     887     6948         3.401           0.257    lossy
+           2          0       379.5         3.8  299100     203      207         0.245           0.089       ok
+           2         10       362.9         1.5  299100     139     1705         1.141           0.211    lossy
+           5          0       247.8         1.4  299100      54      118         0.087           0.219       ok
+           5         10       246.8         0.1  299100       3      916         0.509           0.277       ok
+          20          0        28.9         1.1  299400      40       99         0.087           0.899   chosen
+          20         10        32.6         0.0  299400       0      967         0.388           0.898       ok
+
+      use --margin 20 --hold-down 0 (worst run: --seed 8)
+      """
+    expect run_command("choose net --margins 0,2,5,20 --hold-downs 0,10")
+      == CommandResult { stdout: "{expected}\n" }
+  })
+}
+
+test "choose can probe one destination, and still counts the whole mesh's flaps" with scenarios {
+  with_topology(valley, () => {
+    expected = """
+      margin  hold-down  mean-flaps  mean-loops  probes  looped  dropped  worst-lost-%  worst-extra-ms     verdict
+           0          0       758.3        35.0   49850    1717      670         6.761           0.156       lossy
+           0         10       618.6        12.4   49850     887     6538        19.399           1.340  lossy,slow
+           2          0       379.5         3.8   49850     203      207         1.465           0.301       lossy
+           2         10       362.9         1.5   49850     139     1305         5.838           0.843       lossy
+           5          0       247.8         1.4   49850      54      118         0.522           0.655      chosen
+           5         10       246.8         0.1   49850       3      526         2.047           0.895       lossy
+          20          0        28.9         1.1   49900      40       99         0.522           2.594        slow
+          20         10        32.6         0.0   49900       0      527         1.323           2.598  lossy,slow
+
+      use --margin 5 --hold-down 0 (worst run: --seed 1)
+      """
+    expect run_command("choose net --margins 0,2,5,20 --hold-downs 0,10 --to gateway")
+      == CommandResult { stdout: "{expected}\n" }
+  })
+}
+
+test "choose exits with 1 if no setting is within the limits" with scenarios {
+  with_topology(valley, () => {
+    expected = """
+      margin  hold-down  mean-flaps  mean-loops  probes  looped  dropped  worst-lost-%  worst-extra-ms     verdict
+           0          0       380.5        17.8   59640     331      156         1.080           0.026       lossy
+           1          0       244.0         6.5   59640     142      116         0.510           0.051  lossy,slow
+           2          0       202.0         3.5   59640      62       83         0.430           0.100  lossy,slow
+           5          0       118.8         1.5   59640      30       38         0.175           0.236  lossy,slow
+
+      no setting is within the limits
+      """
+    expect run_command("choose net --seed 7 --runs 4 --ticks 500 --max-lost 0.1 --max-extra 0.05")
+      == CommandResult { exit_code: 1, stdout: "{expected}\n" }
+  })
+}
+
+test "probes meet loops and dead ends, but aren't sent across a partition" with scenarios {
+  tailed_ring = """
+    router a b c d e
+    link a b base=1 down=10..29
+    link b c base=1
+    link c d base=1
+    link b d base=3
+    link a d base=20
+    link d e base=1 down=20..22
+    """
+  with_topology(tailed_ring, () => {
+    expected = """
+      margin  hold-down  mean-flaps  mean-loops  probes  looped  dropped  worst-lost-%  worst-extra-ms  verdict
+           0          0        41.0         2.0     282       8       10         6.383           0.432   chosen
+           0          3        48.0         0.0     266       0       46        17.294           0.564       ok
+          30          0        22.0         1.0     298       0        0         0.000           7.598     slow
+          30          3        24.0         0.0     298       0       14         4.698           7.317     slow
+
+      use --margin 0 --hold-down 0 (worst run: --seed 1)
+      """
+    runs = "--runs 2 --ticks 40 --margins 0,30 --hold-downs 0,3"
+    expect run_command("choose net {runs} --to a --max-lost 100 --max-extra 2")
+      == CommandResult { stdout: "{expected}\n" }
+  })
+}
+
+test "of equally calm settings, the earliest that loses least is chosen" with scenarios {
+  with_topology("router a b\nlink a b base=1 down=4..5", () => {
+    expected = """
+      margin  hold-down  mean-flaps  mean-loops  probes  looped  dropped  worst-lost-%  worst-extra-ms  verdict
+           2          5         4.0         0.0      60       0       18        30.000           0.000    lossy
+           2          3         4.0         0.0      60       0        6        10.000           0.000       ok
+           2          0         4.0         0.0      60       0        0         0.000           0.000   chosen
+           0          5         4.0         0.0      60       0       18        30.000           0.000    lossy
+           0          3         4.0         0.0      60       0        6        10.000           0.000       ok
+           0          0         4.0         0.0      60       0        0         0.000           0.000       ok
+
+      use --margin 2 --hold-down 0 (worst run: --seed 1)
+      """
+    runs = "--runs 3 --ticks 13 --margins 2,0 --hold-downs 5,3,0"
+    expect run_command("choose net {runs} --max-lost 10")
+      == CommandResult { stdout: "{expected}\n" }
+  })
+}
+
+test "a setting that never converges is unprobed, and the largest seed can be run" with scenarios {
+  with_topology(steps, () => {
+    expected = """
+      margin  hold-down  mean-flaps  mean-loops  probes  looped  dropped  worst-lost-%  worst-extra-ms   verdict
+           0          0         4.0         0.0      68       0        0         0.000           0.000        ok
+           0         30         2.0         0.0       0       0        0             -               -  unprobed
+           2          0         2.0         0.0      68       0        0         0.000           0.000        ok
+           2         30         2.0         0.0      68       0        0         0.000           0.000        ok
+           7          0         0.0         0.0      72       0        0         0.000           1.750    chosen
+           7         30         0.0         0.0      72       0        0         0.000           1.750        ok
+
+      use --margin 7 --hold-down 0 (worst run: --seed 18446744073709551615)
+      """
+    runs = "--seed 18446744073709551615 --runs 1 --ticks 20 --margins 0,2,7 --hold-downs 0,30"
+    expect run_command("choose net {runs} --to d --max-lost 0 --max-extra 1.75")
+      == CommandResult { stdout: "{expected}\n" }
+  })
+}
+
+test "choose refuses a router that isn't in the file, and seeds that don't exist" with scenarios {
+  with_topology("router a b\nlink a b base=1", () => {
+    expect run_command("choose net --to gateway")
+      == refused("--to: the file has no router named gateway")
+    expect run_command("choose net --seed 18446744073709551615 --runs 2")
+      == refused("--seed and --runs would pass the largest seed, 18446744073709551615")
   })
 }
 

@@ -80,6 +80,8 @@ pub fn Mesh.new() -> Mesh { Mesh {} }
 
 pub fn Mesh.name_of(self, router: Id<Router>) -> Str { @routers.at(router).name }
 
+pub fn Mesh.router_named(self, name: Str) -> Id<Router>? { @ids_by_name.get(name) }
+
 pub fn Mesh.add_router(edit self, name: Str) {
   if @ids_by_name.has(name) { fail Refusal.repeated_router(name) }
   @ids_by_name[name] = @routers.add(Router { name })

@@ -1,6 +1,7 @@
 // Words what the commands print. Each report is passed to `write` a piece at a time.
 import parallel
 import unicode
+import ./choice { Limits }
 import ./convergence { Times }
 import ./drift { Drift }
 import ./emulation { Summary }
@@ -8,6 +9,7 @@ import ./engine { Event, Flap, Run }
 import ./loops { Loop }
 import ./mesh { Mesh, Millis, Tick }
 import ./routing { Loss, Path, Policy }
+import ./trials { Outcome, Plan }
 
 // Writes a tab-separated table, with a row for each tick and a column for each link.
 pub fn latencies<E>(network: Mesh, seed: u64, ticks: Tick, write: fn(Str) fails E) uses nothing {
@@ -42,6 +44,31 @@ pub fn comparison(network: Mesh, seed: u64, ticks: Tick, policies: [Policy]) -> 
   summary_table(parallel.map(policies, policy => {
     (policy, emulation.emulate(network, Run { seed, ticks, policy }, _ => {}))
   }))
+}
+
+// Writes a row for each policy, and says which to use. Returns false if none is within the limits.
+pub fn recommendation<E>(
+  network: Mesh,
+  plan: Plan,
+  policies: [Policy],
+  limits: Limits,
+  write: fn(Str) fails E,
+) -> Bool uses nothing {
+  outcomes = trials.try_all(network, plan, policies)
+  chosen = choice.choose(outcomes, limits)
+  rows = List.filled_by(outcomes.size, index => {
+    verdict = if chosen == index { "chosen" } else { limits.judge(outcomes[index]).label }
+    outcome_row(outcomes[index], plan.runs, verdict)
+  })
+
+  write("{format_table(outcome_headings, rows)}\n")
+  if chosen is some(index) {
+    write("{advice_line(outcomes[index])}\n")
+  } else {
+    write("no setting is within the limits\n")
+  }
+
+  chosen is not none
 }
 
 fn event_line(network: Mesh, event: Event) -> Text {
@@ -82,19 +109,24 @@ fn loop_line(network: Mesh, destination: Str, found: Loop) -> Text {
   "tick {found.last_tick}  loop  to {destination}: {names.join(" > ")} > {names[0]}: {span}"
 }
 
-const headings: List<Text> = [
+fn format_table(headings: [Text], rows: [List<Text>]) -> Text {
+  unicode.format_table([copy headings] + rows, List.filled(headings.size, unicode.Align.right))
+}
+
+fn margin_text(policy: Policy) -> Text { policy.margin.text().without_trailing_zeros() }
+
+const summary_headings: List<Text> = [
   "margin", "hold-down", "flaps", "loops", "loop-ticks", "converge", "recover-mean", "recover-max",
   "unrouted", "mean-ms",
 ]
 
 fn summary_table(results: [(Policy, Summary)]) -> Text {
-  rows = [headings] + results.map(((policy, summary)) => summary_row(policy, summary))
-  unicode.format_table(rows, List.filled(headings.size, unicode.Align.right))
+  format_table(summary_headings, results.map(((policy, summary)) => summary_row(policy, summary)))
 }
 
 fn summary_row(policy: Policy, summary: Summary) -> List<Text> {
   [
-    policy.margin.text().without_trailing_zeros(),
+    margin_text(policy),
     "{policy.hold_down}",
     "{summary.flaps}",
     "{summary.loops}",
@@ -127,4 +159,34 @@ fn mean_cost_text(summary: Summary) -> Text {
   if summary.routed_ticks == 0 { return "-" }
   rounded = (summary.cost_micros + summary.routed_ticks / 2) / summary.routed_ticks
   "{Millis.units(Int(rounded))}"
+}
+
+const outcome_headings: List<Text> = [
+  "margin", "hold-down", "mean-flaps", "mean-loops", "probes", "looped", "dropped", "worst-lost-%",
+  "worst-extra-ms", "verdict",
+]
+
+fn outcome_row(outcome: Outcome, runs: Int, verdict: Str) -> List<Text> {
+  [
+    margin_text(outcome.policy),
+    "{outcome.policy.hold_down}",
+    per_run_text(outcome.flaps, runs),
+    per_run_text(outcome.loops, runs),
+    "{outcome.probes}",
+    "{outcome.looped}",
+    "{outcome.dropped}",
+    if outcome.probes > 0 { "{outcome.worst_lost}" } else { "-" },
+    if outcome.probes > 0 { "{outcome.worst_extra}" } else { "-" },
+    verdict,
+  ]
+}
+
+fn per_run_text(total: Int, runs: Int) -> Text {
+  mean = Tenths.from_ratio(total, runs, :half_up) else panic("no run has 10^17 events")
+  "{mean}"
+}
+
+fn advice_line(chosen: Outcome) -> Text {
+  setting = "--margin {margin_text(chosen.policy)} --hold-down {chosen.policy.hold_down}"
+  "use {setting} (worst run: --seed {chosen.worst_seed})"
 }
