@@ -86,7 +86,7 @@ A *recovery* is an unbroken stretch of ticks at which one destination isn't sett
 
 **To rank settings by how fast a drifting mesh settles, use `recover-mean`,** where lower is better, and `recover-max` for the worst case. `converge` only compares cold starts, since the seed, the drift and the outages don't affect it. A larger margin usually settles sooner by keeping slower paths, and `mean-ms` shows what that costs.
 
-Memory grows with the square of the number of routers, and time with routers × links × ticks. A grid of 49 routers runs about 5,000 ticks a second. One of 1,024 runs about 10, in about 120 MB. `compare` runs a setting on each core, and needs that memory for each.
+Memory grows with the square of the number of routers, and time with routers × links × ticks. A grid of 49 routers runs about 5,000 ticks a second. One of 1,024 runs about 10, in about 120 MB. `compare` runs a setting on each core, and needs that memory for each. So does `choose`, with a run on each core. A run takes up to about 2.5 times as long if every router is probed, and barely longer with `--to`.
 
 ## Choosing a setting
 

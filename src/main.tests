@@ -421,6 +421,51 @@ test "choose refuses a router that isn't in the file, and seeds that don't exist
   })
 }
 
+test "choose refuses a value that's out of range, or has too many places" with scenarios {
+  with_topology(ring, () => {
+    for (option, problem) in [
+      ("--runs 0", "--runs: must be from 1 to 10000"),
+      ("--runs 10001", "--runs: must be from 1 to 10000"),
+      ("--max-lost -0.001", "--max-lost: must be from 0 to 100"),
+      ("--max-lost 100.001", "--max-lost: must be from 0 to 100"),
+      ("--max-lost 0.0001", "--max-lost has to be a number with at most 3 decimal places"),
+      ("--max-extra -0.001", "--max-extra: must be from 0 to 1000000 ms"),
+      ("--max-extra 1000000.001", "--max-extra: must be from 0 to 1000000 ms"),
+      ("--max-extra 0.0001", "--max-extra has to be a number with at most 3 decimal places"),
+    ] {
+      expect run_command("choose net {option}") == refused("{problem} (see --help)")
+    }
+  })
+}
+
+// The cells of the first row that `choose` prints.
+fn first_row(options: Str) -> List<Text> {
+  run_command("choose net {options}").stdout.lines()[1].words().map(cell => "{cell}")
+}
+
+test "a mean of flaps or loops that ends in an exact half is rounded up" with scenarios {
+  with_topology(valley, () => {
+    runs = [1, 2, 3, 4].map(seed => last_row("run net --ticks 90 --seed {seed}"))
+    expect runs.map(row => row.words().list()[2..4].join(" ")) == ["98 7", "72 1", "61 2", "74 5"]
+    expect first_row("--ticks 90 --runs 4 --margins 0")[2..4] == ["76.3", "3.8"]
+  })
+}
+
+test "a destination with no links is unprobed, and any router can be named" with scenarios {
+  with_topology("router a -b alone\nlink a -b base=1", () => {
+    expect first_row("--ticks 5 --to alone").join(" ") == "0 0 0.0 0.0 0 0 0 - - unprobed"
+    expect first_row("--ticks 5 --to -b").join(" ") == "0 0 0.0 0.0 40 0 0 0.000 0.000 chosen"
+  })
+}
+
+// The still mesh converges at tick 2. Here a comes within reach at tick 4, and c hears of it at 5.
+test "a probe is dropped by a sender that hasn't learned its route yet" with scenarios {
+  with_topology("router a b c\nlink a b base=1 down=0..3\nlink b c base=1", () => {
+    expect first_row("--ticks 6 --runs 1 --to a").join(" ")
+      == "0 0 0.0 0.0 4 0 1 25.000 0.000 lossy"
+  })
+}
+
 test "latencies follows the seed" with scenarios {
   with_topology("router a b-c\nlink a b-c base=20 drift=10", () => {
     expect run_command("latencies net --ticks 1 --seed 7").stdout == "tick\ta--b-c\n0\t16.520\n"

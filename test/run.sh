@@ -49,6 +49,11 @@ test "$counted" = "$(tail -n 1 first | awk '{ print $3, $4 }')"
 expect_exit 0 "$PROGRAM" compare grid --ticks 60 --margins 0,5,10 --seed 7
 test "$(tail -n 1 out | tr -s ' ')" = "$(tail -n 1 first | tr -s ' ')"
 
+# So does choose, over both seeds.
+expect_exit 0 "$PROGRAM" choose grid --ticks 60 --margins 10 --seed 7 --runs 2 --max-extra 1000
+expected=$(tail -q -n 1 first other | awk '{ f += $3; l += $4 } END { printf "%.1f %.1f", f / 2, l / 2 }')
+test "$expected" = "$(awk 'NR == 2 { print $3, $4 }' out)"
+
 # A long list of outages doesn't slow each tick. This takes under a second, or else minutes.
 awk 'BEGIN {
   printf "router a b\nlink a b base=1"
@@ -65,16 +70,22 @@ for ends in 'a b' 'b c' 'c a'; do
 done
 expect_exit 0 "$PROGRAM" compare slow --seed 18446744073709551615 \
   --margins 0,9223372036854775.807 --hold-downs 0,1000000000000
+expect_exit 0 "$PROGRAM" choose slow --seed 18446744073709541616 --runs 10000 --ticks 60 \
+  --margins 0,9223372036854775.807 --hold-downs 0,1000000000000 --max-lost 100 --max-extra 1000000
 
 expect_exit 2 "$PROGRAM" latencies missing
 expect_text err 'no such file or folder'
 
 # A report that couldn't be written in full isn't a success.
 if [ -w /dev/full ]; then
-  for command in run compare latencies; do
+  for command in run compare choose latencies; do
     expect_exit 3 sh -c '"$PROGRAM" "$1" net > /dev/full' sh "$command"
     expect_text err 'the output is incomplete'
   done
+
+  # That outranks finding no setting.
+  expect_exit 1 "$PROGRAM" choose net --ticks 0
+  expect_exit 3 sh -c '"$PROGRAM" choose net --ticks 0 > /dev/full'
 fi
 
 expect_exit 0 "$PROGRAM" --help
