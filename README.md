@@ -136,7 +136,7 @@ Of the `ok` rows, the one with the fewest flaps in all is `chosen`. Ties go to t
 ## What's proved, and what's tested
 
 Proved, for every mesh and setting:
-- **The run.** It starts with no routes. Each tick gives every destination one round of routing, with the run's margin and hold-down, on that tick's links. `run` takes its settings from its options. No command reports on a mesh that has no links.
+- **The run.** It starts with no routes. Each tick gives every destination one round of routing, with the run's margin and hold-down, on that tick's links. `run` takes its settings from its options, and `choose` its seeds, run length and limits. No command reports on a mesh that has no links.
 - **The margin and hold-down.** A route whose path isn't lost keeps its next hop, or moves to a path that beats it by more than the margin. It does move when that's so, unless it's in hold-down, and in hold-down it takes no new next hop.
 - **Paths.** A next hop is always a neighbor, over a link that's up. A path's cost and hops are those that its next hop had at the tick before, plus that link's. A path is lost only for one of the four causes above, and one that's lost for too many hops really has passed some router twice.
 - **Flaps.** Each change of next hop but the first makes one event, with its tick, its true cause and its new path. Nothing else makes a flap.
@@ -144,6 +144,7 @@ Proved, for every mesh and setting:
 - **Recoveries.** From `converge` onward, each tick at which a destination is marked as unsettled counts in exactly one of its recoveries, and no earlier tick does. Each destination's number of recoveries, their total, the longest and the one that's under way are right for those marks.
 - **The still mesh.** Each of its rounds has the run's margin and hold-down, and every link up and at its `base`. A `converge` that's a number is among the run's ticks.
 - **Links.** Every latency is between its link's floor and ceiling, and a link is down just at the ticks that it lists.
+- **The choice.** `choose` runs each setting with each seed, through the same emulation as `run`. A row's totals, its two worst figures and its worst run are right for those runs' counts, and so is its verdict. The chosen setting is within both limits in every run, before any rounding. No other setting that's `ok` has fewer flaps, ties go as this page says, and a setting is chosen whenever any is `ok`.
 
 The proofs begin at the mesh and the options as they were read. They go a tick at a time, and end where `emulation.announce` is given each event, once and in order. They don't say that a run finishes: array bounds and overflow are checked at run time where they aren't proved, and so are the ranges of the settings.
 

@@ -100,6 +100,14 @@ fn write_report(options: Options, write: fn(Str) fails io.Error) -> u8 {
       and (given.policy.margin, given.policy.hold_down) == (setting.margin, setting.hold_down)
   }
 
+  // So does `choose`.
+  claim before report.recommendation(network, plan, _, limits, _) {
+    options.command is :choose(_, _, search)
+      and (plan.first_seed, plan.runs, plan.ticks) == (options.seed, search.runs, options.ticks)
+      and (limits.max_lost, limits.max_extra) == (search.max_lost, search.max_extra)
+      and (search.to is not none or plan.probed == network.routers.ids())
+  }
+
   Options { seed, ticks, .. } = options
   match options.command {
     :run(file, setting) => {

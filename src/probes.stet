@@ -8,9 +8,9 @@ import ./mesh { Mesh, Router }
 import ./routing { Table }
 
 pub data Tally {
-  delivered: Int = 0,
-  looped: Int = 0,
-  dropped: Int = 0,
+  delivered: Size = 0,
+  looped: Size = 0,
+  dropped: Size = 0,
   extra_micros: i128 = 0,  // the delivered probes' extra delays, added up
 }
 

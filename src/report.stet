@@ -54,6 +54,28 @@ pub fn recommendation<E>(
   limits: Limits,
   write: fn(Str) fails E,
 ) -> Bool uses nothing {
+  // Traffic never suffers more than the user allowed, in any run of the setting that's advised.
+  claim before advice_line(advised) {
+    policies.has(advised.policy) and every offset in 0..plan.runs {
+      tally = trials.run_once(network, plan, advised.policy, offset).probes
+      trials.loses_at_most(tally, limits.max_lost.units)
+        and trials.delays_at_most(tally, limits.max_extra.units)
+    }
+  }
+
+  // No other setting that's ok has fewer flaps, and if any is ok, one is advised.
+  claim before advice_line(advised) {
+    choice.is_ok(advised, limits) and every other in trials.try_all(network, plan, policies) {
+      if choice.is_ok(other, limits) { advised.flaps <= other.flaps }
+    }
+  }
+
+  claim if succeeds {
+    result == (advice_line called)
+      and result
+        == any outcome in trials.try_all(network, plan, policies) { choice.is_ok(outcome, limits) }
+  }
+
   outcomes = trials.try_all(network, plan, policies)
   chosen = choice.choose(outcomes, limits)
   rows = List.filled_by(outcomes.size, index => {
