@@ -144,6 +144,7 @@ Proved, for every mesh and setting:
 - **Recoveries.** From `converge` onward, each tick at which a destination is marked as unsettled counts in exactly one of its recoveries, and no earlier tick does. Each destination's number of recoveries, their total, the longest and the one that's under way are right for those marks.
 - **The still mesh.** Each of its rounds has the run's margin and hold-down, and every link up and at its `base`. A `converge` that's a number is among the run's ticks.
 - **Links.** Every latency is between its link's floor and ceiling, and a link is down just at the ticks that it lists.
+- **Probes.** They're sent once at each tick from `converge` onward, after that tick's round. A probe's fate and its delay are those of following that tick's next hops, at that tick's latencies. Each probe is counted as exactly one of delivered, looped and dropped. None arrives faster than the cost that's taken as the cheapest way's, so no extra delay is negative.
 - **The choice.** `choose` runs each setting with each seed, through the same emulation as `run`. A row's totals, its two worst figures and its worst run are right for those runs' counts, and so is its verdict. The chosen setting is within both limits in every run, before any rounding. No other setting that's `ok` has fewer flaps, ties go as this page says, and a setting is chosen whenever any is `ok`.
 
 The proofs begin at the mesh and the options as they were read. They go a tick at a time, and end where `emulation.announce` is given each event, once and in order. They don't say that a run finishes: array bounds and overflow are checked at run time where they aren't proved, and so are the ranges of the settings.
@@ -153,6 +154,8 @@ The compiler checks that the program uses no clock, no random numbers and no env
 Only tested:
 - **Turning events into lines, and the summary.** Whole runs are compared line by line with a plain model, which shares only the file's reader and the links' latencies with the program. Calm meshes are compared with their shortest paths.
 - **`converge`, and which ticks are settled.** The same model checks that a destination is marked as unsettled at the right ticks, and that `converge` is the first tick at which all are settled on the still mesh. Other tests check that the seed, the drift and the outages don't change it. Adding up the destinations' recoveries, the rounding and the `+` are only tested too.
+- **Which routers send a probe, and that the cheapest way's cost isn't too low.** The model sends each probe a hop at a time, finds the cheapest ways by another method, and has to reach the same counts and delays for a whole run.
+- **That `choose` counts the flaps and loops that `run` does,** whatever else is tried or probed. So are its lists of settings, `--to`, the rounding of its means and the wording of its report.
 - **The noise:** that each link follows its own, and that it's smooth, stays within `drift`, and swings and peaks as often as this page says.
 - **That a file and a seed give the report that earlier releases gave.** Some latencies, the examples above and a large mesh's report are compared with recorded ones.
 - **`compare` and `latencies`:** that they pass on their options, and print the right rows.

@@ -5,6 +5,7 @@ import ./engine { Engine, Event, Run }
 import ./mesh { Mesh, Router }
 import ./probes { Tally }
 import ./routing { Table }
+import ./still_mesh
 
 // Apart from `times`, each figure is a total over all destinations and ticks.
 pub data Summary {
@@ -48,9 +49,27 @@ pub fn emulate<E>(
 
   claim if succeeds { announce_all.calls.size == run.ticks + 1 }
 
+  // Probes are sent once at each tick from `converge` onward, after that tick's round.
+  claim before Tally.probe(_, state, destinations) {
+    identical(state.network, network)
+      and state.run == run
+      and destinations == probed
+      and state.tick == Engine.advance.calls.size
+      and state.converge is some(first)
+      and state.tick - 1 == first + Tally.probe.calls.size
+  }
+
+  claim if succeeds
+      and probed.size > 0
+      and still_mesh.converge(network, run.policy, run.ticks) is some(first) {
+    Tally.probe.calls.size == run.ticks - first
+  }
+
   var summary = Summary {}, state = Engine.new(network, run)
   for tick in 0..run.ticks {
     invariant Engine.advance.calls.size == tick and announce_all.calls.size == tick
+    invariant Tally.probe.calls.size
+      == if probed.size > 0 and state.converge is some(first) { max(tick - first, 0) } else { 0 }
 
     announce_all(state.advance(), edit summary, notify)
     for destination in state.destinations { summary.count_routes(destination.table) }

@@ -38,6 +38,7 @@ pub type Engine {
   pub readonly tick: Tick = 0,               // the next one to run
 }
   claim every destination in @destinations { destination.table.fits(@network) }
+  claim every destination in @destinations { destination.table.avoids_down_links(@network, @links) }
 
 pub fn Engine.new(network: Mesh, run: Run) -> Engine {
   claim identical(result.network, network) and result.run == run and result.tick == 0
@@ -67,7 +68,7 @@ pub fn Engine.advance(edit self) -> List<Event> {
   // Each destination has had one round, with the run's margin and hold-down, on this tick's links.
   claim if @noise.states_at(@network, old @tick) returns links {
     round = Round { network: @network, links, policy: @run.policy, tick: old @tick }
-    every index, destination in @destinations {
+    @links == links and every index, destination in @destinations {
       destination.follows((old @destinations)[index], round)
     }
   }

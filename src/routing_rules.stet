@@ -9,6 +9,16 @@ pub spec fn Table.fits(self, network: Mesh) -> Bool {
   }
 }
 
+pub spec fn Table.avoids_down_links(self, network: Mesh, links: [LinkState]) -> Bool {
+  every route in @routes {
+    if route.path is some(path) {
+      network.links.has(path.port.link)
+        and links.get(network.links.position_of(path.port.link)) is some(link)
+        and link.is_up
+    }
+  }
+}
+
 // No router has a route, or has ever had one.
 pub spec fn Table.is_blank(self) -> Bool {
   every route in @routes { route.path is none and route.last_flap is none }
