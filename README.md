@@ -155,7 +155,7 @@ Only tested:
 - **Turning events into lines, and the summary.** Whole runs are compared line by line with a plain model, which shares only the file's reader and the links' latencies with the program. Calm meshes are compared with their shortest paths.
 - **`converge`, and which ticks are settled.** The same model checks that a destination is marked as unsettled at the right ticks, and that `converge` is the first tick at which all are settled on the still mesh. Other tests check that the seed, the drift and the outages don't change it. Adding up the destinations' recoveries, the rounding and the `+` are only tested too.
 - **Which routers send a probe, and that the cheapest way's cost isn't too low.** The model sends each probe a hop at a time, finds the cheapest ways by another method, and has to reach the same counts and delays for a whole run.
-- **That `choose` counts the flaps and loops that `run` does,** whatever else is tried or probed. So are its lists of settings, `--to`, the rounding of its means and the wording of its report.
+- **That `choose` counts the flaps and loops that `run` does,** whatever else is tried or probed. Its lists of settings, `--to`, the rounding of its means and turning its figures into text are only tested too.
 - **The noise:** that each link follows its own, and that it's smooth, stays within `drift`, and swings and peaks as often as this page says.
 - **That a file and a seed give the report that earlier releases gave.** Some latencies, the examples above and a large mesh's report are compared with recorded ones.
 - **`compare` and `latencies`:** that they pass on their options, and print the right rows.

@@ -57,6 +57,8 @@ pub fn run_once(network: Mesh, plan: Plan, policy: Policy, index: Size) -> Summa
       and probed == plan.probed
   }
 
+  claim last emulation.emulate returned summary and result == summary
+
   run = Run { seed: plan.first_seed + u64(index), ticks: plan.ticks, policy }
   emulation.emulate(network, run, _ => {}, plan.probed)
 }
