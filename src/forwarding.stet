@@ -36,6 +36,7 @@ pub fn fates(hops: [Hop?], destination: Size) -> List<Fate> {
       }
     }
 
+    // Walk on until a dead end, or a router that's been visited.
     var router: Size = sender
     while not is_visited[router] and hops[router] is some(hop) {
       invariant is_visited[destination] and (router == sender or is_visited[sender])
@@ -57,6 +58,7 @@ pub fn fates(hops: [Hop?], destination: Size) -> List<Fate> {
       router = hop.to
     }
 
+    // The fate of the router that stopped the walk is right, even if it's on the trail.
     prove if not is_visited[router] { ends_as(hops, destination, router, fates[router], 0) }
     prove every index, step in trail {
       if step.0 == router { ends_as(hops, destination, router, :looped, 0) }
@@ -64,6 +66,7 @@ pub fn fates(hops: [Hop?], destination: Size) -> List<Fate> {
       follows_trail(hops, destination, trail, router, index)
     }
 
+    // Pass that fate back along the trail.
     while trail.pop() is some((passed, hop)) {
       invariant is_trail(hops, destination, trail, router) and router < hops.size
       invariant is_fate(hops, destination, router, fates[router])

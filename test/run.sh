@@ -51,8 +51,8 @@ test "$(tail -n 1 out | tr -s ' ')" = "$(tail -n 1 first | tr -s ' ')"
 
 # So does choose, over both seeds.
 expect_exit 0 "$PROGRAM" choose grid --ticks 60 --margins 10 --seed 7 --runs 2 --max-extra 1000
-expected=$(tail -q -n 1 first other | awk '{ f += $3; l += $4 } END { printf "%.1f %.1f", f / 2, l / 2 }')
-test "$expected" = "$(awk 'NR == 2 { print $3, $4 }' out)"
+means=$(tail -qn 1 first other | awk '{ f += $3; l += $4 } END { printf "%.1f %.1f", f/2, l/2 }')
+test "$means" = "$(awk 'NR == 2 { print $3, $4 }' out)"
 
 # A long list of outages doesn't slow each tick. This takes under a second, or else minutes.
 awk 'BEGIN {
