@@ -1,7 +1,7 @@
 # Notes
 
 ## Open questions about the spec
-None.
+- Should `--failover` also replace a path that's lost while the route is still in the hold-down of an earlier flap? The ticket for it says that a lost path is replaced, but doesn't name rule 7, which forbids that, and none of its cases decides it. So rule 7 stands: such a route goes empty, and waits out a new hold-down. `choose` counts those drops, so routers that fail over even then would lose less than it says.
 
 ## Rules that must always hold
 1. A router moves a destination to a new next hop only if the new path beats the current one by more than the margin, or the current path has been lost.
@@ -15,10 +15,12 @@ None.
 9. From tick `converge` onward, each tick at which a destination isn't settled counts in exactly one recovery.
 10. The setting that `choose` chooses is within both limits in every run, and no other setting that's `ok` has fewer flaps.
 11. Every probe is exactly one of delivered, looped and dropped, and none arrives faster than the cheapest way.
-12. Each run of `choose` has the flaps and loops that `run` reports for that seed and setting, whatever else is tried or probed.
+12. Each run of `choose` has the flaps and loops that `run` reports for that seed, setting and `--failover`, whatever else is tried or probed. So does each row of `compare`.
+13. With `--failover`, a route that loses its path, and isn't already in hold-down, takes the cheapest path on offer at that tick. That's one flap, with the cause of the loss.
+14. `--failover` changes no event line and no row for a hold-down of 0.
 
 ## Other rules that a user would notice
-- Hold-down starts at every flap, and is for one router and one destination. It delays a second move, and it also leaves a lost route unreplaced for that long, as in RIP.
+- Hold-down starts at every flap, and is for one router and one destination. It delays a second move. It also leaves a lost route unreplaced for that long, as in RIP, unless the route fails over.
 - A path is lost only when its link is down, or its next hop withdraws it, routes back through this router, or offers too many hops.
 - A flap is every change of a next hop, including to none and back, apart from the first that a router learns for a destination.
 - The limit on hops is the number of routers in the file, and isn't a setting, since it never cuts off a real path.
@@ -43,4 +45,5 @@ None.
 - A probe that leads into a loop is looped, even if its sender isn't a member.
 - `choose` ranks settings by their exact total of flaps, so two rows with the same `mean-flaps` needn't tie.
 - The worst run is found by the exact count of lost probes, and not by the rounded share. If none was lost, it's the first run.
+- The last line of `choose` gives `--failover` if it was used, even if the chosen hold-down is 0.
 - `--to` a router that has no links is allowed, and leaves every row `unprobed`.
