@@ -106,9 +106,11 @@ fn Model.step(
     choices = if router == @destination { List<Known>() } else { @choices(network, states, router) }
     old_hop = @known[router]?.through.first()
     current = choices.filter(choice => choice.through[0] == old_hop).first()
-    if old_hop is not none and current is none { @flapped_at[router] = tick }
+    is_lost = old_hop is not none and current is none
+    was_free = (@flapped_at[router] else -1000) + policy.hold_down <= tick
+    if is_lost { @flapped_at[router] = tick }
 
-    var chosen = current
+    var chosen = if is_lost and policy.failover and was_free { choices.first() } else { current }
     is_free = (@flapped_at[router] else -1000) + policy.hold_down <= tick
     if choices.first() is some(best)
         and best.micros + policy.margin.units < (current?.micros else 1_000_000_000) {
@@ -264,9 +266,25 @@ test "the line of every flap and every loop, and the summary, match the model" (
   hold_down: Small,
 ) {
   network = mesh_of(wires)
-  policy = Policy { margin: mesh.Millis.units(margin * 500), hold_down }
+  policy = Policy {
+    margin: mesh.Millis.units(margin * 500),
+    hold_down,
+    failover: each(false, true),
+  }
+
   run = Run { seed, ticks: 35, policy }
   expect emulated(network, run) == modeled(network, run)
+}
+
+test "with no hold-down, failover changes no line and no figure" (
+  wires: List<Wire>,
+  seed: u64,
+  margin: Small,
+) {
+  network = mesh_of(wires)
+  policy = Policy { margin: mesh.Millis.units(margin * 500), hold_down: 0 }
+  expect emulated(network, Run { seed, ticks: 35, policy: Policy { ..policy, failover: true } })
+    == emulated(network, Run { seed, ticks: 35, policy })
 }
 
 fn stormy_mesh() -> Mesh {
@@ -286,6 +304,15 @@ test "a long, stormy run matches the model, and does have long loops and every c
   expect summary.loop_ticks > summary.loops
   for cause in ["better path", "link down", "withdrawn", "poisoned", "too many hops", "restored"] {
     expect lines.any(line => line.contains(cause))
+  }
+}
+
+test "a stormy run with failover matches the model, and does fail over for every cause" {
+  run = Run { seed: 1, ticks: 1000, policy: Policy { margin: 0, hold_down: 1, failover: true } }
+  (lines, summary) = emulated(stormy_mesh(), run)
+  expect (lines, summary) == modeled(stormy_mesh(), run)
+  for cause in ["link down", "withdrawn", "poisoned", "too many hops"] {
+    expect lines.any(line => line.contains(cause) and line.contains("=> via"))
   }
 }
 
@@ -310,7 +337,7 @@ test "converge matches the model with long hold-downs, down to the last tick of 
 }
 
 // The next two don't depend on the model.
-test "the seed, the drift and the outages don't change converge" (
+test "the seed, the drift, the outages and failover don't change converge" (
   wires: List<Wire>,
   seeds: (u64, u64),
   margin: Small,
@@ -321,6 +348,9 @@ test "the seed, the drift and the outages don't change converge" (
   first = emulate(mesh_of(wires), Run { seed: seeds.0, ticks: 35, policy }, _ => {})
   second = emulate(mesh_of(steady), Run { seed: seeds.1, ticks: 35, policy }, _ => {})
   expect first.times.converge == second.times.converge
+
+  failing_over = Run { seed: seeds.0, ticks: 35, policy: Policy { ..policy, failover: true } }
+  expect emulate(mesh_of(wires), failing_over, _ => {}).times.converge == first.times.converge
 }
 
 test "a mesh that flaps never looks calm: each tick with a flap is in a recovery" (
@@ -330,7 +360,12 @@ test "a mesh that flaps never looks calm: each tick with a flap is in a recovery
 ) {
   var flaps = Set<(Tick, Size)>()
   network = mesh_of(wires)
-  run = Run { seed, ticks: 60, policy: Policy { margin: 0, hold_down } }
+  run = Run {
+    seed,
+    ticks: 60,
+    policy: Policy { margin: 0, hold_down, failover: each(false, true) },
+  }
+
   summary = emulate(network, run, event => if event.kind is :flap(flap) {
     flaps.add((flap.tick, network.routers.position_of(event.destination)))
   })
@@ -378,7 +413,7 @@ test "once the links are calm, every route settles on a shortest path and stays 
   hold_down: Small,
 ) {
   network = mesh_of(wires)
-  policy = Policy { margin: 0, hold_down }
+  policy = Policy { margin: 0, hold_down, failover: each(false, true) }
   noise = Drift.new(network, 1)
   calm = still_links(network)
   var table = Table.new(network, network.routers.id_at(0))
@@ -448,7 +483,11 @@ test "probes match the model, and change nothing else" (
   run = Run {
     seed,
     ticks: 35,
-    policy: Policy { margin: mesh.Millis.units(margin * 500), hold_down },
+    policy: Policy {
+      margin: mesh.Millis.units(margin * 500),
+      hold_down,
+      failover: each(false, true),
+    },
   }
 
   probed = List.filled_by(names.size, index => index).filter(index => index == (only else index))

@@ -10,7 +10,11 @@ part routing_rules, hop_limit
 
 pub type Margin = Millis where 0 <= it, "can't be negative"
 
-pub data Policy { margin: Margin, hold_down: Tick }
+pub data Policy {
+  margin: Margin,
+  hold_down: Tick,
+  failover: Bool = false,  // A lost path is replaced before the loss's own hold-down starts.
+}
 
 pub data Path { port: Port, cost: Millis, hops: Int }
 
@@ -89,9 +93,11 @@ fn Table.route_after(self, round: Round, index: Int) -> Route {
   }
 
   match @offer(round, router, old_path.port) {
-    // A loss starts a hold-down of its own, so it's only replaced at once if there are none.
+    // A loss starts a hold-down of its own, so it's only replaced at once if there are none, or by
+    // a failover. Even that can't break the hold-down of an earlier flap.
     :lost(loss) => {
-      replacement = if round.policy.hold_down == 0 { best } else { none }
+      may_replace = round.policy.hold_down == 0 or (round.policy.failover and not is_holding)
+      replacement = if may_replace { best } else { none }
       flap(round, replacement, :lost(old_path.port, loss))
     }
     :path(current) => {

@@ -3,11 +3,11 @@ import ./topology
 // Routes to the first router, with latencies that the test sets by hand.
 type Bench { network: Mesh, links: List<LinkState>, policy: Policy, table: Table, tick: Tick = 0 }
 
-fn Bench.new(text: Str, margin: Margin, hold_down: Tick) -> Bench {
+fn Bench.new(text: Str, margin: Margin, hold_down: Tick, failover: Bool = false) -> Bench {
   network = topology.parse(text)
   Bench {
     links: network.links.values.map(link => LinkState { latency: link.profile.base, is_up: true }),
-    policy: Policy { margin, hold_down },
+    policy: Policy { margin, hold_down, failover },
     table: Table.new(network, network.routers.id_at(0)),
     network,
   }
@@ -91,6 +91,41 @@ test "hold-down leaves a lost route empty" {
   bench.links[0].is_up = false
   expect bench.run(3) == "-a-" and bench.table.routes[2].step == :held
   expect bench.run(1) == "-ab" and bench.table.routes[2].step == :flapped(:restored)
+}
+
+test "a failover ignores the margin, and starts a hold-down" {
+  var bench = Bench(triangle, each(0, 1000), 3, failover: true)
+  _ = bench.run(3)
+  bench.links[0].is_up = false
+  expect bench.run(1) == "-ab" and bench.table.routes[2].step is :flapped(:lost(_, :link_down))
+
+  bench.links[0].is_up = true
+  bench.links[2].latency = 2000
+  expect bench.run(2) == "-ab" and bench.table.routes[2].step == :held
+  expect bench.run(1) == "-aa"
+}
+
+test "with nothing to fail over to, a route goes empty and waits" {
+  var bench = Bench(chain, 0, 3, failover: true)
+  _ = bench.run(4)
+  bench.links[2].is_up = false
+  expect bench.run(1) == "-ab-"
+  bench.links[2].is_up = true
+  expect bench.run(2) == "-ab-" and bench.table.routes[3].step == :held
+  expect bench.run(1) == "-abc" and bench.table.routes[3].step == :flapped(:restored)
+}
+
+test "a route fails over only once the hold-down of its last flap has ended" {
+  ticks_since_flap = each(1..=4)
+  var bench = Bench(triangle, 0, 3, failover: true)
+  _ = bench.run(3)
+  bench.links[0].latency = 11
+  expect bench.run(ticks_since_flap) == "-ab"
+
+  bench.links[2].is_up = false
+  expect bench.run(1) == if ticks_since_flap < 3 { "-a-" } else { "-aa" }
+  expect bench.table.routes[2].step is :flapped(:lost(_, :link_down))
+  if ticks_since_flap < 3 { expect bench.run(2) == "-a-" and bench.run(1) == "-aa" }
 }
 
 test "a withdrawal spreads, and nobody routes back through a router that relies on it" {

@@ -63,7 +63,8 @@ spec fn obeys_hold_down(round: Round, before: Route, after: Route) -> Bool {
 }
 
 // A router that's free to move doesn't end up with no path while it's offered one, or with one that
-// another beats by more than the margin. Losing a path starts a hold-down, so then it isn't free.
+// another beats by more than the margin. Losing a path starts a hold-down, so then it isn't free,
+// unless it fails over.
 spec fn misses_no_path(
   table: Table,
   round: Round,
@@ -73,7 +74,9 @@ spec fn misses_no_path(
 ) -> Bool {
   if not round.network.routers.has(router) { return false }
   if is_held(round, before) { return true }
-  if after.step is :flapped(:lost(_, _)) and round.policy.hold_down > 0 {
+  if after.step is :flapped(:lost(_, _))
+      and round.policy.hold_down > 0
+      and not round.policy.failover {
     return after.path is none
   }
 
