@@ -51,7 +51,8 @@ The noise is irregular, with small ripples on larger swings. Over a long run, a 
 Ticks count from 0, when no router knows any route. At each tick, every router sees its own links as they are now, and its neighbors' routes from the tick before.
 
 - **`--margin MS`:** a route moves to the cheapest path only if that beats the current one by more than this.
-- **`--hold-down TICKS`:** after a flap, a route takes no new next hop until this many ticks later. Losing a path is a flap, so with any hold-down a lost route stays empty for that long.
+- **`--hold-down TICKS`:** after a flap, a route takes no new next hop until this many ticks later. Losing a path is a flap, so with any hold-down a lost route stays empty for that long, unless it fails over.
+- **`--failover`:** a route whose path is lost takes the cheapest path that's on offer at that same tick, whatever the margin. See [Failing over](#failing-over).
 
 A flap is any change of next hop but the first, including to none and back. Its cause is one of these.
 
@@ -65,6 +66,14 @@ A flap is any change of next hop but the first, including to none and back. Its 
 | restored | a route that was lost has a path again |
 
 The limit on hops is the number of routers, so it never cuts off a real path. A loop can therefore last longer in a larger file, even if the other routers have no links: the same loop of three may last 2 ticks among 6 routers, and 96 among 100.
+
+### Failing over
+
+`run`, `compare` and `choose` take `--failover`, which is off by default, and applies to every setting that's tried. It emulates routers that switch to another neighbor as soon as a path is lost, for any of the four causes. A failover is one flap, with the cause of the loss, and it starts a hold-down as any flap does.
+
+    tick 20  flap  a to b: lost (link down): via b => via c (4.000 ms)
+
+The route still goes empty, and waits out a new hold-down, if no path is on offer, or **if it's still in the hold-down of an earlier flap**. An offer may be stale, so a failover can make a loop, which is reported like any other. With a hold-down of 0, a lost path is replaced at once anyway, so the flag changes no event and no row.
 
 ## The summary
 
@@ -108,7 +117,7 @@ Memory grows with the square of the number of routers, and time with routers × 
 
 A margin of 20 is far calmer here, but it slows traffic to the gateway by more than 1 ms. Without `--to` it would be chosen, since the short trips within the valley lower the mean. So name the destination that matters.
 
-The worst run is the first in which the chosen setting lost most probes. To see its flaps and loops, replay it, with the same `--ticks` if you gave any.
+The worst run is the first in which the chosen setting lost most probes. To see its flaps and loops, replay it, with the same `--ticks` if you gave any. The last line includes `--failover` if you gave that.
 
     tmp/flapmesh run examples/valley.mesh --margin 5 --hold-down 0 --seed 1
 

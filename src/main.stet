@@ -27,11 +27,13 @@ type Command =
 data Setting {
   margin: Margin = 0,   // how much faster a new path has to be
   hold_down: Tick = 0,  // how long a route takes no new next hop after a flap
+  failover: Bool,       // replace a lost path at once, unless the route is already in hold-down
 }
 
 data Sweep {
   margins: Margins = Margins { values: [0, 1, 2, 5] },  // the margins to try
-  hold_downs: HoldDowns = HoldDowns { values: [0] },    // the hold-downs to try
+  hold_downs: HoldDowns = HoldDowns { values: [0] },  // the hold-downs to try
+  failover: Bool,  // replace a lost path at once, unless the route is already in hold-down
 }
 
 data Search {
@@ -111,17 +113,22 @@ fn write_report(options: Options, write: fn(Str) fails io.Error) -> u8 {
   Options { seed, ticks, .. } = options
   match options.command {
     :run(file, setting) => {
-      policy = Policy { margin: setting.margin, hold_down: setting.hold_down }
+      policy = Policy {
+        margin: setting.margin,
+        hold_down: setting.hold_down,
+        failover: setting.failover,
+      }
+
       report.events(load(file), Run { seed, ticks, policy }, write)
     }
     :compare(file, choices) => {
-      policies = sweep.policies(choices.margins, choices.hold_downs)
+      policies = sweep.policies(choices.margins, choices.hold_downs, choices.failover)
       write(report.comparison(load(file), seed, ticks, policies))
     }
     :choose(file, choices, search) => {
       network = load(file)
       plan = plan_for(network, options, search)
-      policies = sweep.policies(choices.margins, choices.hold_downs)
+      policies = sweep.policies(choices.margins, choices.hold_downs, choices.failover)
       limits = Limits { max_lost: search.max_lost, max_extra: search.max_extra }
       if not report.recommendation(network, plan, policies, limits, write) { return 1 }
     }

@@ -466,6 +466,202 @@ test "a probe is dropped by a sender that hasn't learned its route yet" with sce
   })
 }
 
+test "a failover is one flap, with the cause of the loss, and starts a hold-down" with scenarios {
+  triangle = """
+    router a b c
+    link a b base=1 down=20..21
+    link b c base=2
+    link a c base=2
+    """
+  with_topology(triangle, () => {
+    expected = """
+      tick 20  flap  b to a: lost (link down): via a => via c (4.000 ms)
+      tick 20  flap  a to b: lost (link down): via b => via c (4.000 ms)
+      tick 25  flap  b to a: better path: via c (4.000 ms) => via a (1.000 ms)
+      tick 25  flap  a to b: better path: via c (4.000 ms) => via b (1.000 ms)
+
+      margin  hold-down  flaps  loops  loop-ticks  converge  recover-mean  recover-max  unrouted  mean-ms
+           0          5      4      0           0         1           2.5            4         0    1.833
+      """
+    expect run_command("run net --ticks 30 --margin 0 --hold-down 5 --failover")
+      == CommandResult { stdout: "{expected}\n" }
+  })
+}
+
+test "a failover takes the first of the cheapest paths, whatever the margin" with scenarios {
+  tie = """
+    router a b c d e
+    link a e base=1 down=20..99
+    link a d base=3
+    link a c base=2
+    link a b base=2
+    link b e base=2
+    link c e base=2
+    link d e base=2
+    """
+  with_topology(tie, () => {
+    expected = """
+      tick 20  flap  e to a: lost (link down): via a => via b (4.000 ms)
+      tick 20  flap  a to e: lost (link down): via e => via c (4.000 ms)
+
+      margin  hold-down  flaps  loops  loop-ticks  converge  recover-mean  recover-max  unrouted  mean-ms
+          50          5      2      0           0         2           1.0            1         0    2.687
+      """
+    expect run_command("run net --ticks 30 --margin 50 --hold-down 5 --failover")
+      == CommandResult { stdout: "{expected}\n" }
+  })
+}
+
+const spur = """
+  router a b c
+  link a b base=1 down=20
+  link b c base=1
+  link a c base=9
+  """
+
+test "a route with no path to fail over to goes empty and waits" with scenarios {
+  with_topology(spur, () => {
+    expected = """
+      tick 1  flap  c to a: better path: via a (9.000 ms) => via b (2.000 ms)
+      tick 1  flap  a to c: better path: via c (9.000 ms) => via b (2.000 ms)
+      tick 20  flap  b to a: lost (link down): via a => no route
+      tick 20  flap  a to b: lost (link down): via b => via c (10.000 ms)
+      tick 20  flap  a to c: lost (link down): via b => via c (9.000 ms)
+      tick 21  flap  c to a: lost (withdrawn): via b => via a (9.000 ms)
+      tick 24  flap  b to a: restored: no route => via a (1.000 ms)
+      tick 24  flap  a to b: better path: via c (10.000 ms) => via b (1.000 ms)
+      tick 24  flap  a to c: better path: via c (9.000 ms) => via b (2.000 ms)
+      tick 25  flap  c to a: better path: via a (9.000 ms) => via b (2.000 ms)
+
+      margin  hold-down  flaps  loops  loop-ticks  converge  recover-mean  recover-max  unrouted  mean-ms
+           0          4     10      0           0         2           5.3            6         4    1.904
+      """
+    expect run_command("run net --ticks 32 --margin 0 --hold-down 4 --failover")
+      == CommandResult { stdout: "{expected}\n" }
+  })
+}
+
+test "a failover to a stale offer makes a loop, which is reported" with scenarios {
+  stale = """
+    router gate b c
+    link gate b base=1 down=20..99
+    link gate c base=1 down=20..99
+    link b c base=1
+    """
+  with_topology(stale, () => {
+    expected = """
+      tick 20  flap  b to gate: lost (link down): via gate => via c (2.000 ms)
+      tick 20  flap  c to gate: lost (link down): via gate => via b (2.000 ms)
+      tick 20  flap  gate to b: lost (link down): via b => no route
+      tick 20  flap  gate to c: lost (link down): via c => no route
+      tick 20  loop  to gate: b > c > b: lasted 1 tick from tick 20
+      tick 21  flap  b to gate: lost (poisoned reverse): via c => no route
+      tick 21  flap  c to gate: lost (poisoned reverse): via b => no route
+
+      margin  hold-down  flaps  loops  loop-ticks  converge  recover-mean  recover-max  unrouted  mean-ms
+           0          5      6      1           1         1           1.3            2        38    1.014
+      """
+    expect run_command("run net --ticks 30 --margin 0 --hold-down 5 --failover")
+      == CommandResult { stdout: "{expected}\n" }
+  })
+}
+
+// At tick 2, c is still in the hold-down of its move at tick 1, though a is a link away.
+test "a route that's already in hold-down doesn't fail over" with scenarios {
+  with_topology("router a b c\nlink a b base=1\nlink b c base=1 down=2\nlink a c base=9", () => {
+    expect lines_to_a("run net --ticks 20 --hold-down 4 --failover") == """
+      tick 1  flap  c to a: better path: via a (9.000 ms) => via b (2.000 ms)
+      tick 2  flap  c to a: lost (link down): via b => no route
+      tick 6  flap  c to a: restored: no route => via b (2.000 ms)
+      """
+  })
+}
+
+test "compare fails over with every setting" with scenarios {
+  with_topology(spur, () => {
+    expected = """
+      margin  hold-down  flaps  loops  loop-ticks  converge  recover-mean  recover-max  unrouted  mean-ms
+           0          0     10      0           0         2           2.3            3         1    1.490
+           0          4     10      0           0         2           5.3            6         4    1.788
+          10          0      2      0           0         1           1.0            1         0    5.167
+          10          4      2      0           0         1           1.0            1         0    5.167
+      """
+    expect run_command("compare net --ticks 40 --margins 0,10 --hold-downs 0,4 --failover")
+      == CommandResult { stdout: "{expected}\n" }
+  })
+}
+
+const flaky = """
+  router a b c
+  link a b base=1 down=20 down=22 down=24 down=26
+  link b c base=2
+  link a c base=2
+  """
+
+test "choose fails over, and gives the flag in its last line" with scenarios {
+  with_topology(flaky, () => {
+    expected = """
+      margin  hold-down  mean-flaps  mean-loops  probes  looped  dropped  worst-lost-%  worst-extra-ms  verdict
+           0          0        16.0         0.0     468       0        0         0.000           0.000       ok
+           0         10         4.0         0.0     468       0        0         0.000           0.154   chosen
+
+      use --margin 0 --hold-down 10 --failover (worst run: --seed 1)
+      """
+    expect run_command("choose net --runs 2 --ticks 40 --margins 0 --hold-downs 0,10 --failover")
+      == CommandResult { stdout: "{expected}\n" }
+  })
+}
+
+test "without the flag, choose counts the drops of a hold-down" with scenarios {
+  with_topology(flaky, () => {
+    expected = """
+      margin  hold-down  mean-flaps  mean-loops  probes  looped  dropped  worst-lost-%  worst-extra-ms  verdict
+           0          0        16.0         0.0     468       0        0         0.000           0.000       ok
+           0         10         4.0         0.0     468       0       40         8.548           0.000   chosen
+
+      use --margin 0 --hold-down 10 (worst run: --seed 1)
+      """
+    expect run_command("choose net --runs 2 --ticks 40 --margins 0 --hold-downs 0,10 --max-lost 10")
+      == CommandResult { stdout: "{expected}\n" }
+  })
+}
+
+test "choose gives the flag even if it chose no hold-down" with scenarios {
+  with_topology(flaky, () => {
+    expect run_command("choose net --ticks 40 --margins 0 --failover").stdout
+      .ends_with("\nuse --margin 0 --hold-down 0 --failover (worst run: --seed 1)\n")
+  })
+}
+
+test "with failover, run, compare and choose count the same flaps and loops" with scenarios {
+  with_topology(valley, () => {
+    common = "--seed 7 --ticks 450 --failover"
+    row = last_row("run net {common} --hold-down 3")
+    expect row != last_row("run net --seed 7 --ticks 450 --hold-down 3")
+    expect row == last_row("compare net {common} --margins 0 --hold-downs 3")
+    expect first_row("{common} --margins 0 --hold-downs 3 --runs 1")[2..4]
+      == row.words().list()[2..4].map(count => "{count}.0")
+  })
+}
+
+test "the flag is in the help of each command that takes it, and takes no value" with scenarios {
+  with_topology(spur, () => {
+    command = each("run", "compare", "choose")
+    expect run_command("{command} --help").stdout
+      .lines()
+      .any(line => line.starts_with("  --failover  ") and line.contains("replace a lost path"))
+    expect run_command("{command} net --failover=yes")
+      == refused("--failover doesn't take a value (see --help)")
+  })
+}
+
+test "latencies refuses to fail over" with scenarios {
+  with_topology(spur, () => {
+    expect run_command("latencies net --failover")
+      == refused("unknown option --failover (see --help)")
+  })
+}
+
 test "latencies follows the seed" with scenarios {
   with_topology("router a b-c\nlink a b-c base=20 drift=10", () => {
     expect run_command("latencies net --ticks 1 --seed 7").stdout == "tick\ta--b-c\n0\t16.520\n"

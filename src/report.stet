@@ -210,5 +210,6 @@ fn per_run_text(total: Int, runs: Int) -> Text {
 
 fn advice_line(chosen: Outcome) -> Text {
   setting = "--margin {margin_text(chosen.policy)} --hold-down {chosen.policy.hold_down}"
-  "use {setting} (worst run: --seed {chosen.worst_seed})"
+  flag = if chosen.policy.failover { " --failover" } else { "" }
+  "use {setting}{flag} (worst run: --seed {chosen.worst_seed})"
 }

@@ -37,9 +37,10 @@ pub HoldDowns is FromText {
 }
 
 // Returns each margin with each hold-down.
-pub fn policies(margins: Margins, hold_downs: HoldDowns) -> List<Policy> {
+pub fn policies(margins: Margins, hold_downs: HoldDowns, failover: Bool) -> List<Policy> {
   margins.values.flat_map(margin => hold_downs.values.map(hold_down => Policy {
     margin,
     hold_down,
+    failover,
   }))
 }
