@@ -147,6 +147,7 @@ Of the `ok` rows, the one with the fewest flaps in all is `chosen`. Ties go to t
 Proved, for every mesh and setting:
 - **The run.** It starts with no routes. Each tick gives every destination one round of routing, with the run's margin and hold-down, on that tick's links. `run` takes its settings from its options, and `choose` its seeds, run length and limits. No command reports on a mesh that has no links.
 - **The margin and hold-down.** A route whose path isn't lost keeps its next hop, or moves to a path that beats it by more than the margin. It does move when that's so, unless it's in hold-down, and in hold-down it takes no new next hop.
+- **Failover.** With `--failover`, a route that loses its path, and isn't already in hold-down, takes a path that no other on offer beats, if there's any. That's one flap, with the cause of the loss, and it starts a hold-down. Without the flag, a loss under any hold-down leaves the route empty. With a hold-down of 0, a round gives each router the same route either way. `run`, `compare` and `choose` use the flag for every setting if it's given, and for none if it isn't.
 - **Paths.** A next hop is always a neighbor, over a link that's up. A path's cost and hops are those that its next hop had at the tick before, plus that link's. A path is lost only for one of the four causes above, and one that's lost for too many hops really has passed some router twice.
 - **Flaps.** Each change of next hop but the first makes one event, with its tick, its true cause and its new path. Nothing else makes a flap.
 - **Loops.** A tick's loops are exactly the cycles of its next hops, each once, with its members in the order of their hops. A loop keeps its first tick for as long as it lasts, and makes one event, when it breaks or when the run ends.
@@ -161,12 +162,12 @@ The proofs begin at the mesh and the options as they were read. They go a tick a
 The compiler checks that the program uses no clock, no random numbers and no environment variables, and that the emulation has no input but the mesh and the options.
 
 Only tested:
-- **Turning events into lines, and the summary.** Whole runs are compared line by line with a plain model, which shares only the file's reader and the links' latencies with the program. Calm meshes are compared with their shortest paths.
-- **`converge`, and which ticks are settled.** The same model checks that a destination is marked as unsettled at the right ticks, and that `converge` is the first tick at which all are settled on the still mesh. Other tests check that the seed, the drift and the outages don't change it. Adding up the destinations' recoveries, the rounding and the `+` are only tested too.
+- **Turning events into lines, and the summary.** Whole runs, with and without `--failover`, are compared line by line with a plain model, which shares only the file's reader and the links' latencies with the program. Calm meshes are compared with their shortest paths.
+- **`converge`, and which ticks are settled.** The same model checks that a destination is marked as unsettled at the right ticks, and that `converge` is the first tick at which all are settled on the still mesh. Other tests check that the seed, the drift, the outages and `--failover` don't change it. Adding up the destinations' recoveries, the rounding and the `+` are only tested too.
 - **Which routers send a probe, and that the cheapest way's cost isn't too low.** The model sends each probe a hop at a time, finds the cheapest ways by another method, and has to reach the same counts and delays for a whole run.
-- **That `choose` counts the flaps and loops that `run` does,** whatever else is tried or probed. Its lists of settings, `--to`, the rounding of its means and turning its figures into text are only tested too.
+- **That `choose` counts the flaps and loops that `run` does,** whatever else is tried or probed, and with or without `--failover`. Its lists of settings, `--to`, the rounding of its means and turning its figures into text are only tested too.
 - **The noise:** that each link follows its own, and that it's smooth, stays within `drift`, and swings and peaks as often as this page says.
 - **That a file and a seed give the report that earlier releases gave.** Some latencies, the examples above and a large mesh's report are compared with recorded ones.
-- **`compare` and `latencies`:** that they pass on their options, and print the right rows.
+- **`compare` and `latencies`:** that they pass on their other options, and print the right rows.
 - **That a long list of outages doesn't slow a run,** and that a long hold-down doesn't slow the still mesh.
 - Reading the file and the options, the exit codes, and which of two equal paths wins.

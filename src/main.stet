@@ -100,6 +100,7 @@ fn write_report(options: Options, write: fn(Str) fails io.Error) -> u8 {
     options.command is :run(_, setting)
       and (given.seed, given.ticks) == (options.seed, options.ticks)
       and (given.policy.margin, given.policy.hold_down) == (setting.margin, setting.hold_down)
+      and given.policy.failover == setting.failover
   }
 
   // So does `choose`.
@@ -108,6 +109,17 @@ fn write_report(options: Options, write: fn(Str) fails io.Error) -> u8 {
       and (plan.first_seed, plan.runs, plan.ticks) == (options.seed, search.runs, options.ticks)
       and (limits.max_lost, limits.max_extra) == (search.max_lost, search.max_extra)
       and (search.to is not none or plan.probed == network.routers.ids())
+  }
+
+  // Every setting that `compare` or `choose` tries fails over if the flag was given, and only then.
+  claim before report.comparison(_, _, _, tried) {
+    options.command is :compare(_, choices)
+      and every policy in tried { policy.failover == choices.failover }
+  }
+
+  claim before report.recommendation(_, _, tried, _, _) {
+    options.command is :choose(_, choices, _)
+      and every policy in tried { policy.failover == choices.failover }
   }
 
   Options { seed, ticks, .. } = options

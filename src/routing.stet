@@ -6,7 +6,7 @@ import idmap { Id }
 import ./drift { LinkState }
 import ./mesh { Mesh, Millis, Port, Router, Tick }
 
-part routing_rules, hop_limit
+part routing_rules, hop_limit, failover
 
 pub type Margin = Millis where 0 <= it, "can't be negative"
 

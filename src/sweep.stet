@@ -38,6 +38,8 @@ pub HoldDowns is FromText {
 
 // Returns each margin with each hold-down.
 pub fn policies(margins: Margins, hold_downs: HoldDowns, failover: Bool) -> List<Policy> {
+  claim every policy in result { policy.failover == failover }
+
   margins.values.flat_map(margin => hold_downs.values.map(hold_down => Policy {
     margin,
     hold_down,
