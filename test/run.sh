@@ -54,6 +54,17 @@ expect_exit 0 "$PROGRAM" choose grid --ticks 60 --margins 10 --seed 7 --runs 2 -
 means=$(tail -qn 1 first other | awk '{ f += $3; l += $4 } END { printf "%.1f %.1f", f/2, l/2 }')
 test "$means" = "$(awk 'NR == 2 { print $3, $4 }' out)"
 
+# With --failover, all three still agree. It changes nothing unless there's a hold-down.
+"$PROGRAM" run grid --ticks 60 --margin 10 --seed 7 --failover | cmp first -
+options='--ticks 60 --seed 7 --failover'
+"$PROGRAM" run grid $options --margin 10 --hold-down 3 > failing
+grep -q 'lost (link down): .* => via ' failing || { echo "no route failed over"; exit 1; }
+counted=$(awk '$3 == "flap" { f++ } $3 == "loop" { l++ } END { print f, l }' failing)
+expect_exit 0 "$PROGRAM" compare grid $options --margins 10 --hold-downs 3
+test "$counted" = "$(awk 'NR == 2 { print $3, $4 }' out)"
+expect_exit 0 "$PROGRAM" choose grid $options --margins 10 --hold-downs 3 --runs 1 --max-extra 1000
+test "$counted" = "$(awk 'NR == 2 { print $3 + 0, $4 + 0 }' out)"
+
 # A long list of outages doesn't slow each tick. This takes under a second, or else minutes.
 awk 'BEGIN {
   printf "router a b\nlink a b base=1"
@@ -68,10 +79,12 @@ printf 'router a b c\n' > slow
 for ends in 'a b' 'b c' 'c a'; do
   echo "link $ends base=1000000 drift=1000000 period=10 down=50 down=1000000000000" >> slow
 done
-expect_exit 0 "$PROGRAM" compare slow --seed 18446744073709551615 \
-  --margins 0,9223372036854775.807 --hold-downs 0,1000000000000
-expect_exit 0 "$PROGRAM" choose slow --seed 18446744073709541616 --runs 10000 --ticks 60 \
-  --margins 0,9223372036854775.807 --hold-downs 0,1000000000000 --max-lost 100 --max-extra 1000000
+for flag in '' --failover; do
+  expect_exit 0 "$PROGRAM" compare slow $flag --seed 18446744073709551615 \
+    --margins 0,9223372036854775.807 --hold-downs 0,1000000000000
+  expect_exit 0 "$PROGRAM" choose slow $flag --seed 18446744073709541616 --runs 10000 --ticks 60 \
+    --margins 0,9223372036854775.807 --hold-downs 0,1000000000000 --max-lost 100 --max-extra 1000000
+done
 
 expect_exit 2 "$PROGRAM" latencies missing
 expect_text err 'no such file or folder'
