@@ -144,30 +144,32 @@ Of the `ok` rows, the one with the fewest flaps in all is `chosen`. Ties go to t
 
 ## What's proved, and what's tested
 
+The proofs begin after the file and the options have been read, and end before anything is printed. They don't say that a run finishes: it stops with an error if a number overflows, or an index or a setting is out of range.
+
 Proved, for every mesh and setting:
 - **The run.** It starts with no routes. Each tick gives every destination one round of routing, with the run's margin and hold-down, on that tick's links. `run` takes its settings from its options, and `choose` its seeds, run length and limits. No command reports on a mesh that has no links.
-- **The margin and hold-down.** A route whose path isn't lost keeps its next hop, or moves to a path that beats it by more than the margin. It does move when that's so, unless it's in hold-down, and in hold-down it takes no new next hop.
-- **Failover.** With `--failover`, a route that loses its path, and isn't already in hold-down, takes a path that no other on offer beats, if there's any. That's one flap, with the cause of the loss, and it starts a hold-down. Without the flag, a loss under any hold-down leaves the route empty. With a hold-down of 0, a round gives each router the same route either way. `run`, `compare` and `choose` use the flag for every setting if it's given, and for none if it isn't.
-- **Paths.** A next hop is always a neighbor, over a link that's up. A path's cost and hops are those that its next hop had at the tick before, plus that link's. A path is lost only for one of the four causes above, and one that's lost for too many hops really has passed some router twice.
+- **The margin and hold-down.** A route whose path isn't lost keeps its next hop, or moves to a path that beats it by more than the margin. If there's such a path it does move, unless it's in hold-down. In hold-down, a route takes no new next hop.
+- **Failover.** With `--failover`, a route that loses its path, and isn't already in hold-down, takes the cheapest path on offer, if there's any. That's one flap, with the cause of the loss, and it starts a hold-down. Without the flag, a route that loses its path goes empty, unless the hold-down is 0. With a hold-down of 0, the flag changes no route. `run` and `choose` use the flag for every setting if it's given, and for none if it isn't. That `compare` does is only tested.
+- **Paths.** A next hop is always a neighbor, over a link that's up. A path's cost and hops are those that its next hop had at the tick before, plus that link's. A path is lost only for one of the four causes above. One that's lost for too many hops had passed some router twice as it was offered, though that loop may have broken since.
 - **Flaps.** Each change of next hop but the first makes one event, with its tick, its true cause and its new path. Nothing else makes a flap.
 - **Loops.** A tick's loops are exactly the cycles of its next hops, each once, with its members in the order of their hops. A loop keeps its first tick for as long as it lasts, and makes one event, when it breaks or when the run ends.
-- **Recoveries.** From `converge` onward, each tick at which a destination is marked as unsettled counts in exactly one of its recoveries, and no earlier tick does. Each destination's number of recoveries, their total, the longest and the one that's under way are right for those marks.
-- **The still mesh.** Each of its rounds has the run's margin and hold-down, and every link up and at its `base`. A `converge` that's a number is among the run's ticks.
+- **Recoveries.** From `converge` onward, each tick at which a destination is found to be unsettled counts in exactly one of its recoveries, and no earlier tick does. Each destination's number of recoveries and their lengths follow from those ticks. Finding which ticks are unsettled is only tested.
+- **The still mesh.** It has the run's margin and hold-down, and every link up and at its `base`. `converge` is one of the run's ticks, or `never`. That it's the right one is only tested.
 - **Links.** Every latency is between its link's floor and ceiling, and a link is down just at the ticks that it lists.
-- **Probes.** They're sent once at each tick from `converge` onward, after that tick's round. A probe's fate and its delay are those of following that tick's next hops, at that tick's latencies. Each probe is counted as exactly one of delivered, looped and dropped. None arrives faster than the cost that's taken as the cheapest way's, so no extra delay is negative.
-- **The choice.** `choose` runs each setting with each seed, through the same emulation as `run`. A row's totals, its two worst figures and its worst run are right for those runs' counts, and so is its verdict. The chosen setting is within both limits in every run, before any rounding. No other setting that's `ok` has fewer flaps, ties go as this page says, and a setting is chosen whenever any is `ok`.
+- **Probes.** They're sent once at each tick from `converge` onward, after that tick's round. Each follows that tick's next hops, at that tick's latencies, and is counted as exactly one of delivered, looped and dropped. No extra delay is negative. Which routers send one, the size of its extra delay, and adding up a run's probes are only tested.
+- **The choice.** `choose` runs each setting with each seed, through the same emulation as `run`. Given those runs' counts, each setting's totals, worst figures, worst run and verdict are right. The chosen setting is within both limits in every run, before any rounding. No other setting that's `ok` has fewer flaps, ties go as this page says, and a setting is chosen whenever any is `ok`.
 
-The proofs begin at the mesh and the options as they were read. They go a tick at a time, and end where `emulation.announce` is given each event, once and in order. They don't say that a run finishes: array bounds and overflow are checked at run time where they aren't proved, and so are the ranges of the settings.
+**The limits cover only the probes that were sent, taken together.** They say nothing about the ticks before a setting's `converge`, which a long hold-down can put late in the run, or about any one router's traffic.
 
 The compiler checks that the program uses no clock, no random numbers and no environment variables, and that the emulation has no input but the mesh and the options.
 
 Only tested:
-- **Turning events into lines, and the summary.** Whole runs, with and without `--failover`, are compared line by line with a plain model, which shares only the file's reader and the links' latencies with the program. Calm meshes are compared with their shortest paths.
-- **`converge`, and which ticks are settled.** The same model checks that a destination is marked as unsettled at the right ticks, and that `converge` is the first tick at which all are settled on the still mesh. Other tests check that the seed, the drift, the outages and `--failover` don't change it. Adding up the destinations' recoveries, the rounding and the `+` are only tested too.
-- **Which routers send a probe, and that the cheapest way's cost isn't too low.** The model sends each probe a hop at a time, finds the cheapest ways by another method, and has to reach the same counts and delays for a whole run.
-- **That `choose` counts the flaps and loops that `run` does,** whatever else is tried or probed, and with or without `--failover`. Its lists of settings, `--to`, the rounding of its means and turning its figures into text are only tested too.
+- **All that's printed, and the summary's totals and rounding.** Whole runs, with and without `--failover`, are compared line by line with a plain model, which shares only the file's reader and the links' latencies with the program. Calm meshes are compared with their shortest paths. The tables of `compare`, `choose` and `latencies` are compared with known ones.
+- **`converge`, and which ticks are settled.** The same model checks both. Other tests check that the seed, the drift, the outages and `--failover` don't change `converge`.
+- **A run's counts of probes, and their extra delay.** The model sends each probe a hop at a time, finds the cheapest ways by another method, and has to reach the same counts and delays for a whole run.
+- **That `compare` and `choose` count the flaps and loops that `run` does,** whatever else is tried or probed, and with or without `--failover`.
+- **That the other options take effect:** `choose`'s `--margins`, `--hold-downs` and `--to`, and all those of `compare` and `latencies`.
 - **The noise:** that each link follows its own, and that it's smooth, stays within `drift`, and swings and peaks as often as this page says.
 - **That a file and a seed give the report that earlier releases gave.** Some latencies, the examples above and a large mesh's report are compared with recorded ones.
-- **`compare` and `latencies`:** that they pass on their other options, and print the right rows.
 - **That a long list of outages doesn't slow a run,** and that a long hold-down doesn't slow the still mesh.
 - Reading the file and the options, the exit codes, and which of two equal paths wins.
