@@ -171,6 +171,34 @@ test "on a restless mesh, the settings that settle least have the longest times"
   })
 }
 
+fn uneven_grid() -> Text {
+  var text = "router {List.filled_by(49, index => "r{index}").join(" ")}\n"
+  for index in 0..49 {
+    if index % 7 < 6 {
+      text.add("link r{index} r{index + 1} base={1 + index * 7 % 30} drift=8\n")
+    }
+
+    if index < 42 {
+      text.add("link r{index} r{index + 7} base={1 + index * 11 % 30} drift=8\n")
+    }
+  }
+
+  text
+}
+
+test "a longer hold-down that settles no sooner has no shorter recoveries" with scenarios {
+  with_topology(uneven_grid(), () => {
+    expected = """
+      margin  hold-down  flaps  loops  loop-ticks  converge  recover-mean  recover-max  unrouted  mean-ms
+           0        100   9790      0           0       106        832.6+         987+         0   54.175
+           0        300   4444      0           0       306        832.6+         987+         0   56.602
+           0        450   3300      0           0       456        832.6+         987+         0   57.402
+      """
+    expect run_command("compare net --margins 0 --hold-downs 100,300,450")
+      == CommandResult { stdout: "{expected}\n" }
+  })
+}
+
 // The router a finds a better path to d at tick 1, and a better one still at tick 2.
 const steps = """
   router a b c e d
@@ -463,6 +491,26 @@ test "a probe is dropped by a sender that hasn't learned its route yet" with sce
   with_topology("router a b c\nlink a b base=1 down=0..3\nlink b c base=1", () => {
     expect first_row("--ticks 6 --runs 1 --to a").join(" ")
       == "0 0 0.0 0.0 4 0 1 25.000 0.000 lossy"
+  })
+}
+
+// With a hold-down of 400, the cold start drags on until tick 403, and s is cut off from tick 10.
+test "choose sees the harm that a setting does during its own cold start" with scenarios {
+  stub = """
+    router a b c e d s
+    link a d base=9
+    link a b base=3
+    link b d base=3
+    link a c base=1
+    link c e base=1
+    link e d base=1
+    link s d base=1 down=10 down=100
+    """
+  with_topology(stub, () => {
+    printed = run_command("choose net --margins 0 --hold-downs 0,10,400 --to d").stdout
+    expect printed.ends_with("\nuse --margin 0 --hold-down 0 (worst run: --seed 1)\n")
+    expect printed.lines()[1..4].map(row => row.words().list()[4..7].join(" "))
+      == ["49780 0 0", "49780 0 180", "49780 0 3980"]
   })
 }
 
