@@ -2,9 +2,9 @@
 import idmap { Id }
 import ./convergence
 import ./engine { Engine, Event, Run }
-import ./mesh { Mesh, Router }
+import ./mesh { Mesh, Router, Tick }
 import ./probes { Tally }
-import ./routing { Table }
+import ./routing { Policy, Table }
 import ./still_mesh
 
 // Apart from `times`, each figure is a total over all destinations and ticks.
@@ -49,20 +49,24 @@ pub fn emulate<E>(
 
   claim if succeeds { announce_all.calls.size == run.ticks + 1 }
 
-  // Probes are sent once at each tick from `converge` onward, after that tick's round.
+  // Probes are sent once at each measured tick, after that tick's round.
   claim before Tally.probe(_, state, destinations) {
     identical(state.network, network)
       and state.run == run
       and destinations == probed
       and state.tick == Engine.advance.calls.size
-      and state.converge is some(first)
-      and state.tick - 1 == first + Tally.probe.calls.size
+      and state.tick - 1 == unmeasured_ticks(network, run.ticks) + Tally.probe.calls.size
   }
 
-  claim if succeeds
-      and probed.size > 0
-      and still_mesh.converge(network, run.policy, run.ticks) is some(first) {
-    Tally.probe.calls.size == run.ticks - first
+  claim if succeeds and probed.size > 0 {
+    Tally.probe.calls.size == run.ticks - unmeasured_ticks(network, run.ticks)
+  }
+
+  // Each destination's recoveries are counted over just as many ticks.
+  claim before convergence.combine(_, timers) {
+    every timer in timers {
+      timer.history.size == run.ticks - unmeasured_ticks(network, run.ticks)
+    }
   }
 
   var summary = Summary {}, state = Engine.new(network, run)
@@ -80,6 +84,11 @@ pub fn emulate<E>(
   timers = state.destinations.map(destination => destination.timer)
   summary.times = convergence.combine(state.converge, timers)
   summary
+}
+
+// How many ticks come before the first measured tick. No setting and no seed has a say in it.
+spec fn unmeasured_ticks(network: Mesh, ticks: Tick) -> Int {
+  still_mesh.converge(network, Policy { margin: 0, hold_down: 0 }, ticks) else ticks
 }
 
 fn announce_all<E>(events: [Event], edit summary: Summary, notify: fn(Event) fails E) {

@@ -2,9 +2,8 @@
 // module, and calls nothing else of the program's.
 import ./cycles
 import ./drift { Drift }
-import ./mesh { Tick }
 import ./report
-import ./routing { Policy, Round }
+import ./routing { Round }
 import ./topology
 
 // With fewer routers, the limit on hops would break nearly every loop after one tick.
@@ -213,7 +212,7 @@ fn modeled(network: Mesh, run: Run) -> (List<Text>, Summary) {
     routed_ticks: costs.size,
     cost_micros: costs.sum(),
     unrouted_ticks: models.sum(model => model.unrouted),
-    times: modeled_times(models, modeled_converge(network, run)),
+    times: modeled_times(models, network, run),
   }
 
   (lines, summary)
@@ -233,17 +232,22 @@ fn modeled_converge(network: Mesh, run: Run) -> Tick? {
   none
 }
 
-fn modeled_times(models: [Model], converge: Tick?) -> convergence.Times {
+fn modeled_first_measured(network: Mesh, run: Run) -> Tick? {
+  modeled_converge(network, Run { ..run, policy: Policy { margin: 0, hold_down: 0 } })
+}
+
+fn modeled_times(models: [Model], network: Mesh, run: Run) -> convergence.Times {
+  first_measured = modeled_first_measured(network, run)
   var lengths = List<Int>(), cut_short = List<Int>()
   for model in models {
-    first = converge else continue
+    first = first_measured else continue
     spells = model.history[first..].split('.').map(spell => Int(spell.size))
     lengths.append(spells.filter(spell => spell > 0))
     cut_short.push(spells[spells.size - 1])
   }
 
   convergence.Times {
-    converge,
+    converge: modeled_converge(network, run),
     recoveries: lengths.size,
     recovery_ticks: lengths.sum(),
     longest_recovery: lengths.max() else 0,
@@ -321,13 +325,27 @@ test "a run matches the model at whatever tick it ends" {
   expect emulated(stormy_mesh(), run) == modeled(stormy_mesh(), run)
 }
 
+// With bases this far apart, a router often finds several better paths in turn.
+fn slow_starting_mesh(wires: [Wire]) -> Mesh {
+  mesh_of(wires.map(wire => Wire { ..wire, base: if wire.base > 2 { 6 } else { 0 } }))
+}
+
+test "recoveries match the model, however soon or late the setting converges" (
+  wires: List<Wire>,
+  seed: u64,
+  hold_down: Small,
+) {
+  network = slow_starting_mesh(wires)
+  run = Run { seed, ticks: 20, policy: Policy { margin: each(0, 20), hold_down: 5 * hold_down } }
+  expect emulated(network, run) == modeled(network, run)
+}
+
 // The program skips the still mesh's idle ticks, and the model runs them all.
 test "converge matches the model with long hold-downs, down to the last tick of the run" (
   wires: List<Wire>,
   hold_down: Small,
 ) {
-  // With bases this far apart, a router often finds several better paths in turn.
-  network = mesh_of(wires.map(wire => Wire { ..wire, base: if wire.base > 2 { 6 } else { 0 } }))
+  network = slow_starting_mesh(wires)
   policy = Policy { margin: 0, hold_down: 3 * hold_down }
   tick = modeled_converge(network, Run { seed: 1, ticks: 1000, policy }) else panic("it settles")
   for ticks in [tick, tick + 1] {
@@ -353,7 +371,7 @@ test "the seed, the drift, the outages and failover don't change converge" (
   expect emulate(mesh_of(wires), failing_over, _ => {}).times.converge == first.times.converge
 }
 
-test "a mesh that flaps never looks calm: each tick with a flap is in a recovery" (
+test "a mesh that flaps never looks calm: each measured tick with a flap is in a recovery" (
   wires: List<Wire>,
   seed: u64,
   hold_down: Small,
@@ -370,8 +388,25 @@ test "a mesh that flaps never looks calm: each tick with a flap is in a recovery
     flaps.add((flap.tick, network.routers.position_of(event.destination)))
   })
 
-  expect summary.times.converge is some(converge)
-    and summary.times.recovery_ticks >= flaps.count(((tick, _)) => tick >= converge)
+  expect modeled_first_measured(network, run) is some(first)
+    and summary.times.recovery_ticks >= flaps.count(((tick, _)) => tick >= first)
+}
+
+test "no setting is spared any probes: all are sent the same number" (
+  wires: List<Wire>,
+  seed: u64,
+  margin: Small,
+  hold_down: Small,
+) {
+  network = slow_starting_mesh(wires)
+  policy = Policy { margin: mesh.Millis.units(margin * 500), hold_down: 10 * hold_down }
+  ticks: Tick = each(4, 35)
+  sent = [policy, Policy { margin: 0, hold_down: 0 }].map(tried => {
+    emulate(network, Run { seed, ticks, policy: tried }, _ => {}, network.routers.ids()).probes
+      .sent()
+  })
+
+  expect sent[0] == sent[1]
 }
 
 const no_way = 1_000_000_000
@@ -459,13 +494,13 @@ fn Model.probe(self, network: Mesh, states: [drift.LinkState], edit tally: Tally
 
 fn modeled_probes(network: Mesh, run: Run, probed: [Int]) -> Tally {
   var tally = Tally {}
-  converge = modeled_converge(network, run) else return tally
+  first = modeled_first_measured(network, run) else return tally
   var models = cold_models().filter(model => probed.has(model.destination))
   for tick in 0..run.ticks {
     states = Drift.new(network, run.seed).states_at(network, tick)
     for edit model in models {
       _ = model.step(network, states, run.policy, tick)
-      if tick >= converge { model.probe(network, states, edit tally) }
+      if tick >= first { model.probe(network, states, edit tally) }
     }
   }
 
@@ -498,10 +533,11 @@ test "probes match the model, and change nothing else" (
 test "a stormy run's probes match the model, and do meet every fate and a partition" {
   network = stormy_mesh()
   run = Run { seed: 1, ticks: 100, policy: Policy { margin: 0, hold_down: each(0, 1) } }
-  Summary { probes, times, .. } = emulate(network, run, _ => {}, network.routers.ids())
+  probes = emulate(network, run, _ => {}, network.routers.ids()).probes
   expect probes == modeled_probes(network, run, List.filled_by(names.size, index => index))
   expect probes.looped > 0 and probes.dropped > 0 and probes.extra_micros > 0
 
   // The router a is cut off from the other seven for ticks 9 to 18.
-  expect times.converge is some(first) and probes.sent() == (100 - first) * 8 * 7 - 10 * 2 * 7
+  expect modeled_first_measured(network, run) is some(first)
+    and probes.sent() == (100 - first) * 8 * 7 - 10 * 2 * 7
 }
