@@ -12,12 +12,13 @@
 6. A next hop is always a neighbor, over a link that's up.
 7. A router that's in hold-down takes no new next hop.
 8. `converge` depends only on the routers, the links' bases and order, the margin, the hold-down and the run's length.
-9. From tick `converge` onward, each tick at which a destination isn't settled counts in exactly one recovery.
+9. From the first measured tick onward, each tick at which a destination isn't settled counts in exactly one recovery.
 10. The setting that `choose` chooses is within both limits in every run, and no other setting that's `ok` has fewer flaps.
 11. Every probe is exactly one of delivered, looped and dropped, and none arrives faster than the cheapest way.
 12. Each run of `choose` has the flaps and loops that `run` reports for that seed, setting and `--failover`, whatever else is tried or probed. So does each row of `compare`.
 13. With `--failover`, a route that loses its path, and isn't already in hold-down, takes the cheapest path on offer at that tick. That's one flap, with the cause of the loss.
 14. `--failover` changes no event line and no row for a hold-down of 0.
+15. Every setting is measured over the same ticks, and its figures don't depend on which others are tried. The first measured tick is the `converge` of margin 0 with hold-down 0.
 
 ## Other rules that a user would notice
 - Hold-down starts at every flap, and is for one router and one destination. It delays a second move. It also leaves a lost route unreplaced for that long, as in RIP, unless the route fails over.
@@ -30,7 +31,7 @@
 - Of new paths that cost the same, the one whose first link comes first in the file wins.
 - If a path is lost for several reasons at once, its cause is the first of them in README.md's table.
 - Moves to a better path during the cold start count as flaps.
-- The still mesh, on which `converge` is timed, adds nothing to any event line or other count.
+- The still mesh, on which `converge` and the first measured tick are timed, adds nothing to any event line or other count.
 - A recovery is cut short if its destination isn't settled at the run's last tick.
 - A loop's line comes at its last tick, after that tick's flaps, and begins with the member that was declared first. A loop that's there at the last tick is marked as still open, and is counted.
 - A loop is its destination and its members in order. If either changes, or it breaks and forms again, that's a new loop.

@@ -79,7 +79,9 @@ The route still goes empty, and waits out a new hold-down, if no path is on offe
 
 A destination is *settled* at a tick when no path to it changes, and no router is waiting out a hold-down to change one.
 
-A *recovery* is an unbroken stretch of ticks at which one destination isn't settled. Only ticks from `converge` onward count, that tick included, so a stretch that's already under way counts from there. One that the end of the run cuts short counts with the ticks that it has had, even if its destination has never settled.
+The *first measured tick* is the `converge` (see the table) of margin 0 with hold-down 0, whether or not that setting is tried. Every setting's recoveries and probes count from that tick onward, so all are judged on the same ticks.
+
+A *recovery* is an unbroken stretch of ticks at which one destination isn't settled. One that's already under way at the first measured tick, such as a cold start that drags past it, counts from there, that tick included. One that the end of the run cuts short counts with the ticks that it has had, even if its destination has never settled.
 
 | Column | Meaning |
 |-|-|
@@ -91,7 +93,7 @@ A *recovery* is an unbroken stretch of ticks at which one destination isn't sett
 | unrouted | ticks that lost routes spent with no path, added up |
 | mean-ms | the mean cost that routers had for their paths; it leaves out lost routes, so read it beside `unrouted` |
 
-`recover-mean` and `recover-max` are `-` if there's no recovery, or if `converge` is `never`. For `never`, give the run more `--ticks`.
+`recover-mean` and `recover-max` are `-` if there's no recovery, or if the run is too short to have a first measured tick. For that, or for a `converge` of `never`, give the run more `--ticks`.
 
 **To rank settings by how fast a drifting mesh settles, use `recover-mean`,** where lower is better, and `recover-max` for the worst case. `converge` only compares cold starts, since the seed, the drift and the outages don't affect it. A larger margin usually settles sooner by keeping slower paths, and `mean-ms` shows what that costs.
 
@@ -110,8 +112,8 @@ Memory grows with the square of the number of routers, and time with routers × 
          2         10       362.9         1.5   49850     139     1305         5.838           0.843       lossy
          5          0       247.8         1.4   49850      54      118         0.522           0.655      chosen
          5         10       246.8         0.1   49850       3      526         2.047           0.895       lossy
-        20          0        28.9         1.1   49900      40       99         0.522           2.594        slow
-        20         10        32.6         0.0   49900       0      527         1.323           2.598  lossy,slow
+        20          0        28.9         1.1   49850      40       99         0.522           2.594        slow
+        20         10        32.6         0.0   49850       0      527         1.324           2.598  lossy,slow
 
     use --margin 5 --hold-down 0 (worst run: --seed 1)
 
@@ -128,9 +130,9 @@ The worst run is the first in which the chosen setting lost most probes. To see 
 | `--runs N` | how many seeds to try, from 1 to 10000, counting up from `--seed` | 10 |
 | `--max-lost PERCENT` | the limit on `worst-lost-%`, from 0 to 100 | 1 |
 | `--max-extra MS` | the limit on `worst-extra-ms`, from 0 to 1000000 | 1 |
-| `--to ROUTER` | probe only this destination; flaps, loops and `converge` are still the whole mesh's | every router |
+| `--to ROUTER` | probe only this destination; flaps, loops and the first measured tick are still the whole mesh's | every router |
 
-At each tick from the setting's `converge` onward, each router sends a probe to each other router that it could reach over the links that are up. So a real partition counts against no setting. A probe follows that tick's next hops, and changes nothing. It's *delivered* if it arrives, *looped* if it comes to a router twice, and *dropped* if it meets a router with no route, its sender included. A delivered probe's *extra delay* is the sum of that tick's latencies along its way, less that of the cheapest way.
+At each tick from the first measured tick onward, even if the setting's own `converge` is later or `never`, each router sends a probe to each other router that it could reach over the links that are up. So a real partition counts against no setting. A probe follows that tick's next hops, and changes nothing. It's *delivered* if it arrives, *looped* if it comes to a router twice, and *dropped* if it meets a router with no route, its sender included. A delivered probe's *extra delay* is the sum of that tick's latencies along its way, less that of the cheapest way.
 
 | Column | Meaning |
 |-|-|
@@ -140,7 +142,7 @@ At each tick from the setting's `converge` onward, each router sends a probe to 
 | worst-extra-ms | the highest mean extra delay of one run's delivered probes, rounded up; a run that delivers none has 0 |
 | verdict | `lossy`, `slow` or `lossy,slow` if a worst figure is above its limit, `unprobed` if there were no probes, and else `ok` or `chosen` |
 
-Of the `ok` rows, the one with the fewest flaps in all is `chosen`. Ties go to the lower `worst-lost-%`, then the lower `worst-extra-ms`, and then the earlier row. If no row is `ok`, the last line is `no setting is within the limits`. A row is `unprobed` if its `converge` is `never`, which more `--ticks` will mend, or if nothing could be reached.
+Of the `ok` rows, the one with the fewest flaps in all is `chosen`. Ties go to the lower `worst-lost-%`, then the lower `worst-extra-ms`, and then the earlier row. If no row is `ok`, the last line is `no setting is within the limits`. Every row is `unprobed` if the run is too short to have a first measured tick, which more `--ticks` will mend, or if nothing could be reached.
 
 ## What's proved, and what's tested
 
@@ -153,19 +155,19 @@ Proved, for every mesh and setting:
 - **Paths.** A next hop is always a neighbor, over a link that's up. A path's cost and hops are those that its next hop had at the tick before, plus that link's. A path is lost only for one of the four causes above. One that's lost for too many hops had passed some router twice as it was offered, though that loop may have broken since.
 - **Flaps.** Each change of next hop but the first makes one event, with its tick, its true cause and its new path. Nothing else makes a flap.
 - **Loops.** A tick's loops are exactly the cycles of its next hops, each once, with its members in the order of their hops. A loop keeps its first tick for as long as it lasts, and makes one event, when it breaks or when the run ends.
-- **Recoveries.** From `converge` onward, each tick at which a destination is found to be unsettled counts in exactly one of its recoveries, and no earlier tick does. Each destination's number of recoveries and their lengths follow from those ticks. Finding which ticks are unsettled is only tested.
-- **The still mesh.** It has the run's margin and hold-down, and every link up and at its `base`. `converge` is one of the run's ticks, or `never`. That it's the right one is only tested.
+- **Recoveries.** From the first measured tick onward, each tick at which a destination is found to be unsettled counts in exactly one of its recoveries, and no earlier tick does. Each destination's number of recoveries and their lengths follow from those ticks. Finding which ticks are unsettled is only tested.
+- **The still mesh.** It has every link up and at its `base`. For `converge` it has the row's margin and hold-down, and for the first measured tick it has 0 for both, so that tick is the same for every setting and seed. Each is one of the run's ticks, if there is one. That it's the right one is only tested.
 - **Links.** Every latency is between its link's floor and ceiling, and a link is down just at the ticks that it lists.
-- **Probes.** They're sent once at each tick from `converge` onward, after that tick's round. Each follows that tick's next hops, at that tick's latencies, and is counted as exactly one of delivered, looped and dropped. No extra delay is negative. Which routers send one, the size of its extra delay, and adding up a run's probes are only tested.
+- **Probes.** They're sent once at each tick from the first measured tick onward, after that tick's round. Each follows that tick's next hops, at that tick's latencies, and is counted as exactly one of delivered, looped and dropped. No extra delay is negative. Which routers send one, the size of its extra delay, and adding up a run's probes are only tested.
 - **The choice.** `choose` runs each setting with each seed, through the same emulation as `run`. Given those runs' counts, each setting's totals, worst figures, worst run and verdict are right. The chosen setting is within both limits in every run, before any rounding. No other setting that's `ok` has fewer flaps, ties go as this page says, and a setting is chosen whenever any is `ok`.
 
-**The limits cover only the probes that were sent, taken together.** They say nothing about the ticks before a setting's `converge`, which a long hold-down can put late in the run, or about any one router's traffic.
+**The limits cover only the probes that were sent, taken together.** They say nothing about the ticks before the first measured tick, or about any one router's traffic.
 
 The compiler checks that the program uses no clock, no random numbers and no environment variables, and that the emulation has no input but the mesh and the options.
 
 Only tested:
 - **All that's printed, and the summary's totals and rounding.** Whole runs, with and without `--failover`, are compared line by line with a plain model, which shares only the file's reader and the links' latencies with the program. Calm meshes are compared with their shortest paths. The tables of `compare`, `choose` and `latencies` are compared with known ones.
-- **`converge`, and which ticks are settled.** The same model checks both. Other tests check that the seed, the drift, the outages and `--failover` don't change `converge`.
+- **`converge`, the first measured tick, and which ticks are settled.** The same model checks all three. Other tests check that the seed, the drift, the outages and `--failover` don't change `converge`, and that every setting is sent as many probes.
 - **A run's counts of probes, and their extra delay.** The model sends each probe a hop at a time, finds the cheapest ways by another method, and has to reach the same counts and delays for a whole run.
 - **That `compare` and `choose` count the flaps and loops that `run` does,** whatever else is tried or probed, and with or without `--failover`.
 - **That the other options take effect:** `choose`'s `--margins`, `--hold-downs` and `--to`, and all those of `compare` and `latencies`.

@@ -60,16 +60,16 @@ pub fn Timer.observe(edit self, is_settled: Bool) {
 
 // The timers of all destinations, taken together.
 pub data Times {
-  converge: Tick?,  // the tick that they count from, or none if that never came
+  first_measured: Tick?,  // the tick that they count from, or none if that never came
   recoveries: Int,
   recovery_ticks: Int,
   longest_recovery: Int,
   longest_open_recovery: Int,  // the longest that the end of the run cut short
 }
 
-pub fn combine(converge: Tick?, timers: [Timer]) -> Times {
+pub fn combine(first_measured: Tick?, timers: [Timer]) -> Times {
   Times {
-    converge,
+    first_measured,
     recoveries: timers.sum(timer => timer.recoveries),
     recovery_ticks: timers.sum(timer => timer.recovery_ticks),
     longest_recovery: timers.map(timer => timer.longest_recovery).max() else 0,

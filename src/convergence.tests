@@ -16,7 +16,7 @@ test "a destination that never settles has one long recovery, and a calm one has
 
 test "every stretch is a recovery, including the first and one that's cut short" {
   expect times_of(["xxxxx.xxx..x.", "x.xx.xxx..xxx"]) == Times {
-    converge: 0,
+    first_measured: 0,
     recoveries: 7,
     recovery_ticks: 18,
     longest_recovery: 5,

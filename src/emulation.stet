@@ -69,20 +69,33 @@ pub fn emulate<E>(
     }
   }
 
+  claim if succeeds {
+    result.times.first_measured == still_mesh.converge(network, still_mesh.baseline, run.ticks)
+  }
+
   var summary = Summary {}, state = Engine.new(network, run)
   for tick in 0..run.ticks {
     invariant Engine.advance.calls.size == tick and announce_all.calls.size == tick
     invariant Tally.probe.calls.size
-      == if probed.size > 0 and state.converge is some(first) { max(tick - first, 0) } else { 0 }
+      == if probed.size > 0 and state.first_measured is some(first) {
+        max(tick - first, 0)
+      } else {
+        0
+      }
+
+    invariant every destination in state.destinations {
+      destination.timer.history.size
+        == if state.first_measured is some(first) { max(tick - first, 0) } else { 0 }
+    }
 
     announce_all(state.advance(), edit summary, notify)
     for destination in state.destinations { summary.count_routes(destination.table) }
-    if probed.size > 0 and state.has_converged_by(tick) { summary.probes.probe(state, probed) }
+    if probed.size > 0 and state.is_measured(tick) { summary.probes.probe(state, probed) }
   }
 
   announce_all(state.open_loops(), edit summary, notify)
   timers = state.destinations.map(destination => destination.timer)
-  summary.times = convergence.combine(state.converge, timers)
+  summary.times = convergence.combine(state.first_measured, timers)
   summary
 }
 

@@ -188,7 +188,7 @@ fn still_links(network: Mesh) -> List<drift.LinkState> {
   network.links.values.map(link => drift.LinkState { latency: link.profile.base, is_up: true })
 }
 
-fn modeled(network: Mesh, run: Run) -> (List<Text>, Summary) {
+fn modeled(network: Mesh, run: Run) -> (List<Text>, Tick?, Summary) {
   var flaps_by_tick = List<List<Text>>(), loop_ticks = List<LoopRow>(), models = cold_models()
   for tick in 0..run.ticks {
     states = Drift.new(network, run.seed).states_at(network, tick)
@@ -212,10 +212,10 @@ fn modeled(network: Mesh, run: Run) -> (List<Text>, Summary) {
     routed_ticks: costs.size,
     cost_micros: costs.sum(),
     unrouted_ticks: models.sum(model => model.unrouted),
-    times: modeled_times(models, network, run),
+    times: modeled_times(models, modeled_first_measured(network, run)),
   }
 
-  (lines, summary)
+  (lines, modeled_converge(network, run), summary)
 }
 
 // Runs every destination of the still mesh together, until all are settled at the same tick.
@@ -236,8 +236,7 @@ fn modeled_first_measured(network: Mesh, run: Run) -> Tick? {
   modeled_converge(network, Run { ..run, policy: Policy { margin: 0, hold_down: 0 } })
 }
 
-fn modeled_times(models: [Model], network: Mesh, run: Run) -> convergence.Times {
-  first_measured = modeled_first_measured(network, run)
+fn modeled_times(models: [Model], first_measured: Tick?) -> convergence.Times {
   var lengths = List<Int>(), cut_short = List<Int>()
   for model in models {
     first = first_measured else continue
@@ -247,7 +246,7 @@ fn modeled_times(models: [Model], network: Mesh, run: Run) -> convergence.Times 
   }
 
   convergence.Times {
-    converge: modeled_converge(network, run),
+    first_measured,
     recoveries: lengths.size,
     recovery_ticks: lengths.sum(),
     longest_recovery: lengths.max() else 0,
@@ -255,12 +254,23 @@ fn modeled_times(models: [Model], network: Mesh, run: Run) -> convergence.Times 
   }
 }
 
-// The lines that `run` prints above its summary, and the figures of that summary.
-fn emulated(network: Mesh, run: Run) -> (List<Text>, Summary) {
+// The lines that `run` prints above its summary, the `converge` that it prints, and its figures.
+fn emulated(network: Mesh, run: Run) -> (List<Text>, Tick?, Summary) {
   var printed = ""
   report.events(network, run, piece => printed.add(piece))
   lines = printed.lines()
-  (lines[..lines.find("") else 0].map(line => "{line}"), emulate(network, run, _ => {}))
+  events = lines[..lines.find("") else 0].map(line => "{line}")
+  (events, converge_in(printed), emulate(network, run, _ => {}))
+}
+
+fn converge_in(printed: Str) -> Tick? {
+  cell = (printed.lines().last() else panic("there's a summary")).words().list()[5]
+  if cell == "never" { return none }
+  Tick(cell.to_int() else panic("it's a tick"))
+}
+
+fn printed_converge(network: Mesh, run: Run) -> Tick? {
+  converge_in(report.comparison(network, run.seed, run.ticks, [run.policy]))
 }
 
 test "the line of every flap and every loop, and the summary, match the model" (
@@ -303,8 +313,8 @@ fn stormy_mesh() -> Mesh {
 
 test "a long, stormy run matches the model, and does have long loops and every cause" {
   run = Run { seed: 1, ticks: 1000, policy: Policy { margin: 0, hold_down: each(0, 1) } }
-  (lines, summary) = emulated(stormy_mesh(), run)
-  expect (lines, summary) == modeled(stormy_mesh(), run)
+  (lines, converge, summary) = emulated(stormy_mesh(), run)
+  expect (lines, converge, summary) == modeled(stormy_mesh(), run)
   expect summary.loop_ticks > summary.loops
   for cause in ["better path", "link down", "withdrawn", "poisoned", "too many hops", "restored"] {
     expect lines.any(line => line.contains(cause))
@@ -313,8 +323,8 @@ test "a long, stormy run matches the model, and does have long loops and every c
 
 test "a stormy run with failover matches the model, and does fail over for every cause" {
   run = Run { seed: 1, ticks: 1000, policy: Policy { margin: 0, hold_down: 1, failover: true } }
-  (lines, summary) = emulated(stormy_mesh(), run)
-  expect (lines, summary) == modeled(stormy_mesh(), run)
+  (lines, converge, summary) = emulated(stormy_mesh(), run)
+  expect (lines, converge, summary) == modeled(stormy_mesh(), run)
   for cause in ["link down", "withdrawn", "poisoned", "too many hops"] {
     expect lines.any(line => line.contains(cause) and line.contains("=> via"))
   }
@@ -349,12 +359,12 @@ test "converge matches the model with long hold-downs, down to the last tick of 
   policy = Policy { margin: 0, hold_down: 3 * hold_down }
   tick = modeled_converge(network, Run { seed: 1, ticks: 1000, policy }) else panic("it settles")
   for ticks in [tick, tick + 1] {
-    times = emulate(network, Run { seed: 1, ticks, policy }, _ => {}).times
-    expect times.converge == if tick < ticks { some(tick) } else { none }
+    converge = printed_converge(network, Run { seed: 1, ticks, policy })
+    expect converge == if tick < ticks { some(tick) } else { none }
   }
 }
 
-// The next two don't depend on the model.
+// The next three don't depend on the model's figures.
 test "the seed, the drift, the outages and failover don't change converge" (
   wires: List<Wire>,
   seeds: (u64, u64),
@@ -363,12 +373,12 @@ test "the seed, the drift, the outages and failover don't change converge" (
 ) {
   policy = Policy { margin: mesh.Millis.units(margin * 500), hold_down }
   steady = wires.map(wire => Wire { ..wire, drift: 0, outage: none })
-  first = emulate(mesh_of(wires), Run { seed: seeds.0, ticks: 35, policy }, _ => {})
-  second = emulate(mesh_of(steady), Run { seed: seeds.1, ticks: 35, policy }, _ => {})
-  expect first.times.converge == second.times.converge
+  first = printed_converge(mesh_of(wires), Run { seed: seeds.0, ticks: 35, policy })
+  second = printed_converge(mesh_of(steady), Run { seed: seeds.1, ticks: 35, policy })
+  expect first == second
 
   failing_over = Run { seed: seeds.0, ticks: 35, policy: Policy { ..policy, failover: true } }
-  expect emulate(mesh_of(wires), failing_over, _ => {}).times.converge == first.times.converge
+  expect printed_converge(mesh_of(wires), failing_over) == first
 }
 
 test "a mesh that flaps never looks calm: each measured tick with a flap is in a recovery" (

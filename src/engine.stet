@@ -32,7 +32,7 @@ pub type Engine {
   pub readonly network: read Mesh,
   pub readonly run: Run,
   pub readonly noise: Drift,
-  pub readonly converge: Tick?,  // Recoveries count from this tick, and not at all if it's none.
+  pub readonly first_measured: Tick?,  // It's none if the run is too short to have that tick.
   pub readonly destinations: List<Destination>,
   pub readonly links: List<LinkState> = [],  // as they were at the latest tick
   pub readonly tick: Tick = 0,               // the next one to run
@@ -44,7 +44,7 @@ pub fn Engine.new(network: Mesh, run: Run) -> Engine {
   claim identical(result.network, network) and result.run == run and result.tick == 0
   claim identical(result.noise, Drift.new(network, run.seed))
 
-  claim result.converge == still_mesh.converge(network, run.policy, run.ticks)
+  claim result.first_measured == still_mesh.converge(network, still_mesh.baseline, run.ticks)
 
   // Every router is a destination, with no routes, no loops and no recoveries yet.
   claim result.destinations.size == network.routers.values.size
@@ -55,9 +55,9 @@ pub fn Engine.new(network: Mesh, run: Run) -> Engine {
       and destination.timer.history.size == 0
   }
 
-  converge = still_mesh.converge(network, run.policy, run.ticks)
+  first_measured = still_mesh.converge(network, still_mesh.baseline, run.ticks)
   destinations = network.routers.ids().map(id => Destination { table: Table.new(network, id) })
-  Engine { network, run, noise: Drift.new(network, run.seed), converge, destinations }
+  Engine { network, run, noise: Drift.new(network, run.seed), first_measured, destinations }
 }
 
 // Runs one tick. Returns the loops that it broke, and then its flaps.
@@ -73,10 +73,10 @@ pub fn Engine.advance(edit self) -> List<Event> {
     }
   }
 
-  // From `converge` onward, each destination's timer is told of this tick, once.
-  claim @converge == old @converge
+  // From the first measured tick onward, each destination's timer is told of this tick, once.
+  claim @first_measured == old @first_measured
   claim every index, destination in @destinations {
-    destination.is_timed_after((old @destinations)[index], counts(@converge, old @tick))
+    destination.is_timed_after((old @destinations)[index], counts(@first_measured, old @tick))
   }
 
   // Each loop that it broke and each flap is returned once, and nothing else is.
@@ -87,7 +87,7 @@ pub fn Engine.advance(edit self) -> List<Event> {
   spec before = @destinations
   links = @noise.states_at(@network, @tick)
   round = Round { network: @network, links, policy: @run.policy, tick: @tick }
-  is_timed = @has_converged_by(@tick)
+  is_timed = @is_measured(@tick)
   var broken = List<Event>(), events = List<Event>()
   for index, edit destination in @destinations {
     invariant broken == ended_events(before, @destinations[..index])
@@ -106,8 +106,8 @@ pub fn Engine.advance(edit self) -> List<Event> {
 }
 
 // Recoveries and probes count only at the ticks for which this is true.
-pub fn Engine.has_converged_by(self, tick: Tick) -> Bool {
-  @converge is some(first) and first <= tick
+pub fn Engine.is_measured(self, tick: Tick) -> Bool {
+  @first_measured is some(first) and first <= tick
 }
 
 // Returns the loops that are there at the latest tick.

@@ -13,9 +13,9 @@ pub spec fn Destination.follows(self, before: Destination, round: Round) -> Bool
     and @loops.continues(before.loops, round.tick)
 }
 
-// Only the ticks from `converge` onward count in a recovery.
-pub spec fn counts(converge: Tick?, tick: Tick) -> Bool {
-  converge is some(first) and tick >= first
+// No tick before the first measured one counts in a recovery.
+pub spec fn counts(first_measured: Tick?, tick: Tick) -> Bool {
+  first_measured is some(first) and tick >= first
 }
 
 // If the tick counts, the timer has recorded whether the new table is settled.

@@ -215,14 +215,44 @@ test "converge depends on the margin and the hold-down" with scenarios {
     expected = """
       margin  hold-down  flaps  loops  loop-ticks  converge  recover-mean  recover-max  unrouted  mean-ms
            0          0      4      0           0         3             -            -         0    2.847
-           0          5      4      0           0         7             -            -         0    2.949
-           0         30      2      0           0     never             -            -         0    3.306
+           0          5      4      0           0         7           4.0            4         0    2.949
+           0         30      2      0           0     never         17.0+          17+         0    3.306
            2          0      2      0           0         3             -            -         0    2.857
            2          5      2      0           0         3             -            -         0    2.857
            2         30      2      0           0         3             -            -         0    2.857
       """
     expect run_command("compare net --ticks 20 --margins 0,2 --hold-downs 0,5,30")
       == CommandResult { stdout: "{expected}\n" }
+  })
+}
+
+test "a cold start that drags past the first measured tick counts from there" with scenarios {
+  with_topology(steps, () => {
+    expected = """
+      tick 1  flap  d to a: better path: via a (10.000 ms) => via b (8.000 ms)
+      tick 1  flap  a to d: better path: via d (10.000 ms) => via b (8.000 ms)
+      tick 6  flap  d to a: better path: via b (8.000 ms) => via e (3.000 ms)
+      tick 6  flap  a to d: better path: via b (8.000 ms) => via c (3.000 ms)
+
+      margin  hold-down  flaps  loops  loop-ticks  converge  recover-mean  recover-max  unrouted  mean-ms
+           0          5      4      0           0         7           4.0            4         0    2.949
+      """
+    expect run_command("run net --ticks 20 --margin 0 --hold-down 5")
+      == CommandResult { stdout: "{expected}\n" }
+  })
+}
+
+test "a run with no first measured tick is unprobed, even if the setting converges" with scenarios {
+  with_topology(steps, () => {
+    expected = """
+      margin  hold-down  mean-flaps  mean-loops  probes  looped  dropped  worst-lost-%  worst-extra-ms   verdict
+           7          0         0.0         0.0       0       0        0             -               -  unprobed
+
+      no setting is within the limits
+      """
+    expect run_command("choose net --runs 1 --ticks 3 --margins 7")
+      == CommandResult { exit_code: 1, stdout: "{expected}\n" }
+    expect last_row("run net --ticks 3 --margin 7").starts_with("7 0 0 0 0 2 - - ")
   })
 }
 
@@ -330,8 +360,8 @@ test "choose finds the calmest setting that's within the limits" with scenarios 
            2         10       362.9         1.5  299100     139     1705         1.141           0.211    lossy
            5          0       247.8         1.4  299100      54      118         0.087           0.219       ok
            5         10       246.8         0.1  299100       3      916         0.509           0.277       ok
-          20          0        28.9         1.1  299400      40       99         0.087           0.899   chosen
-          20         10        32.6         0.0  299400       0      967         0.388           0.898       ok
+          20          0        28.9         1.1  299100      40       99         0.087           0.899   chosen
+          20         10        32.6         0.0  299100       0      967         0.388           0.899       ok
 
       use --margin 20 --hold-down 0 (worst run: --seed 8)
       """
@@ -350,8 +380,8 @@ test "choose can probe one destination, and still counts the whole mesh's flaps"
            2         10       362.9         1.5   49850     139     1305         5.838           0.843       lossy
            5          0       247.8         1.4   49850      54      118         0.522           0.655      chosen
            5         10       246.8         0.1   49850       3      526         2.047           0.895       lossy
-          20          0        28.9         1.1   49900      40       99         0.522           2.594        slow
-          20         10        32.6         0.0   49900       0      527         1.323           2.598  lossy,slow
+          20          0        28.9         1.1   49850      40       99         0.522           2.594        slow
+          20         10        32.6         0.0   49850       0      527         1.324           2.598  lossy,slow
 
       use --margin 5 --hold-down 0 (worst run: --seed 1)
       """
@@ -390,9 +420,9 @@ test "probes meet loops and dead ends, but aren't sent across a partition" with 
     expected = """
       margin  hold-down  mean-flaps  mean-loops  probes  looped  dropped  worst-lost-%  worst-extra-ms  verdict
            0          0        41.0         2.0     282       8       10         6.383           0.432   chosen
-           0          3        48.0         0.0     266       0       46        17.294           0.564       ok
-          30          0        22.0         1.0     298       0        0         0.000           7.598     slow
-          30          3        24.0         0.0     298       0       14         4.698           7.317     slow
+           0          3        48.0         0.0     282       0       46        16.313           0.526       ok
+          30          0        22.0         1.0     282       0        0         0.000           7.547     slow
+          30          3        24.0         0.0     282       0       14         4.965           7.247     slow
 
       use --margin 0 --hold-down 0 (worst run: --seed 1)
       """
@@ -421,16 +451,16 @@ test "of equally calm settings, the earliest that loses least is chosen" with sc
   })
 }
 
-test "a setting that never converges is unprobed, and the largest seed can be run" with scenarios {
+test "a setting that never converges is probed, and the largest seed can be run" with scenarios {
   with_topology(steps, () => {
     expected = """
-      margin  hold-down  mean-flaps  mean-loops  probes  looped  dropped  worst-lost-%  worst-extra-ms   verdict
-           0          0         4.0         0.0      68       0        0         0.000           0.000        ok
-           0         30         2.0         0.0       0       0        0             -               -  unprobed
-           2          0         2.0         0.0      68       0        0         0.000           0.000        ok
-           2         30         2.0         0.0      68       0        0         0.000           0.000        ok
-           7          0         0.0         0.0      72       0        0         0.000           1.750    chosen
-           7         30         0.0         0.0      72       0        0         0.000           1.750        ok
+      margin  hold-down  mean-flaps  mean-loops  probes  looped  dropped  worst-lost-%  worst-extra-ms  verdict
+           0          0         4.0         0.0      68       0        0         0.000           0.000       ok
+           0         30         2.0         0.0      68       0        0         0.000           1.250       ok
+           2          0         2.0         0.0      68       0        0         0.000           0.000       ok
+           2         30         2.0         0.0      68       0        0         0.000           0.000       ok
+           7          0         0.0         0.0      68       0        0         0.000           1.750   chosen
+           7         30         0.0         0.0      68       0        0         0.000           1.750       ok
 
       use --margin 7 --hold-down 0 (worst run: --seed 18446744073709551615)
       """

@@ -9,6 +9,7 @@ import ./engine { Event, Flap, Run }
 import ./loops { Loop }
 import ./mesh { Mesh, Millis, Tick }
 import ./routing { Loss, Path, Policy }
+import ./still_mesh
 import ./trials { Outcome, Plan }
 
 // Writes a tab-separated table, with a row for each tick and a column for each link.
@@ -36,14 +37,19 @@ pub fn events<E>(network: Mesh, run: Run, write: fn(Str) fails E) uses nothing {
 
   summary = emulation.emulate(network, run, event => write("{event_line(network, event)}\n"))
   if summary.flaps + summary.loops > 0 { write("\n") }
-  write(summary_table([(run.policy, summary)]))
+  row = summary_row(run.policy, converge_of(network, run, summary.times), summary)
+  write(format_table(summary_headings, [row]))
 }
 
 // Returns a summary with a row for each policy. They all meet the same latencies.
 pub fn comparison(network: Mesh, seed: u64, ticks: Tick, policies: [Policy]) -> Text uses nothing {
-  summary_table(parallel.map(policies, policy => {
-    (policy, emulation.emulate(network, Run { seed, ticks, policy }, _ => {}))
-  }))
+  rows = parallel.map(policies, policy => {
+    run = Run { seed, ticks, policy }
+    summary = emulation.emulate(network, run, _ => {})
+    summary_row(policy, converge_of(network, run, summary.times), summary)
+  })
+
+  format_table(summary_headings, rows)
 }
 
 // Writes a row for each policy, and says which to use. Returns false if none is within the limits.
@@ -142,23 +148,30 @@ const summary_headings: List<Text> = [
   "unrouted", "mean-ms",
 ]
 
-fn summary_table(results: [(Policy, Summary)]) -> Text {
-  format_table(summary_headings, results.map(((policy, summary)) => summary_row(policy, summary)))
-}
-
-fn summary_row(policy: Policy, summary: Summary) -> List<Text> {
+fn summary_row(policy: Policy, converge: Tick?, summary: Summary) -> List<Text> {
   [
     margin_text(policy),
     "{policy.hold_down}",
     "{summary.flaps}",
     "{summary.loops}",
     "{summary.loop_ticks}",
-    if summary.times.converge is some(tick) { "{tick}" } else { "never" },
+    if converge is some(tick) { "{tick}" } else { "never" },
     mean_recovery_text(summary.times),
     longest_recovery_text(summary.times),
     "{summary.unrouted_ticks}",
     mean_cost_text(summary),
   ]
+}
+
+// A run has already timed the baseline's cold start, so only another setting's takes any work.
+fn converge_of(network: Mesh, run: Run, times: Times) -> Tick? {
+  proved require times.first_measured
+    == still_mesh.converge(network, still_mesh.baseline, run.ticks)
+
+  claim result == still_mesh.converge(network, run.policy, run.ticks)
+
+  if run.policy == still_mesh.baseline { return times.first_measured }
+  still_mesh.converge(network, run.policy, run.ticks)
 }
 
 type Tenths = Decimal(1)
