@@ -544,6 +544,41 @@ test "choose sees the harm that a setting does during its own cold start" with s
   })
 }
 
+test "a setting is lossy if one router loses too much, however well the rest do" with scenarios {
+  spokes = List.filled_by(11, index => "r{index + 1}")
+  hub = """
+    router gw r0 {spokes.join(" ")}
+    link gw r0 base=1 down=100..101
+    {spokes.map(spoke => "link gw {spoke} base=1").join("\n")}
+    link r0 r1 base=1
+    """
+  with_topology(hub, () => {
+    expected = """
+      margin  hold-down  mean-flaps  mean-loops  probes  looped  dropped  worst-lost-%  worst-extra-ms  verdict
+           0        100        44.0         0.0   11976       0      100        10.021           0.000    lossy
+
+      no setting is within the limits
+      """
+    expect run_command("choose net --runs 1 --margins 0 --hold-downs 100 --to gw")
+      == CommandResult { exit_code: 1, stdout: "{expected}\n" }
+  })
+}
+
+// The hut sends only 50 probes in a run, so its share can be the highest with few of them lost.
+test "the worst run is the one in which a sender lost the highest share" with scenarios {
+  with_topology("{valley}router hut\nlink farm hut base=1 down=0..149", () => {
+    expected = """
+      margin  hold-down  mean-flaps  mean-loops  probes  looped  dropped  worst-lost-%  worst-extra-ms  verdict
+           0          0       157.0         5.3    3105     113        8        18.000           0.144   chosen
+
+      use --margin 0 --hold-down 0 (worst run: --seed 2)
+      """
+    runs = "--seed 1 --runs 3 --ticks 200 --margins 0"
+    expect run_command("choose net {runs} --to gateway --max-lost 20")
+      == CommandResult { stdout: "{expected}\n" }
+  })
+}
+
 test "a failover is one flap, with the cause of the loss, and starts a hold-down" with scenarios {
   triangle = """
     router a b c
