@@ -5,6 +5,7 @@ import ./drift { Drift }
 import ./report
 import ./routing { Round }
 import ./topology
+import ./trials
 
 // With fewer routers, the limit on hops would break nearly every loop after one tick.
 const names = ["a", "b", "c", "d", "e", "f", "g", "h"]
@@ -478,7 +479,7 @@ test "once the links are calm, every route settles on a shortest path and stays 
 }
 
 // Sends each of a tick's probes to this destination, a hop at a time.
-fn Model.probe(self, network: Mesh, states: [drift.LinkState], edit tally: Tally) {
+fn Model.probe(self, network: Mesh, states: [drift.LinkState], edit tallies: List<Tally>) {
   direct = direct_costs(network, states)
   for sender, least in shortest_costs(network, states)[@destination] {
     if sender == @destination or least == no_way { continue }
@@ -490,6 +491,7 @@ fn Model.probe(self, network: Mesh, states: [drift.LinkState], edit tally: Tally
       trip.push(hop)
     }
 
+    edit tally = tallies[sender]
     if router == @destination {
       expect micros >= least
       tally.delivered += 1
@@ -502,19 +504,29 @@ fn Model.probe(self, network: Mesh, states: [drift.LinkState], edit tally: Tally
   }
 }
 
-fn modeled_probes(network: Mesh, run: Run, probed: [Int]) -> Tally {
-  var tally = Tally {}
-  first = modeled_first_measured(network, run) else return tally
+// Returns a tally for each sender.
+fn modeled_probes(network: Mesh, run: Run, probed: [Int]) -> List<Tally> {
+  var tallies = List.filled(names.size, Tally {})
+  first = modeled_first_measured(network, run) else return tallies
   var models = cold_models().filter(model => probed.has(model.destination))
   for tick in 0..run.ticks {
     states = Drift.new(network, run.seed).states_at(network, tick)
     for edit model in models {
       _ = model.step(network, states, run.policy, tick)
-      if tick >= first { model.probe(network, states, edit tally) }
+      if tick >= first { model.probe(network, states, edit tallies) }
     }
   }
 
-  tally
+  tallies
+}
+
+fn total(tallies: [Tally]) -> Tally {
+  Tally {
+    delivered: tallies.sum(tally => Int(tally.delivered)),
+    looped: tallies.sum(tally => Int(tally.looped)),
+    dropped: tallies.sum(tally => Int(tally.dropped)),
+    extra_micros: tallies.sum(tally => tally.extra_micros),
+  }
 }
 
 test "probes match the model, and change nothing else" (
@@ -537,17 +549,51 @@ test "probes match the model, and change nothing else" (
 
   probed = List.filled_by(names.size, index => index).filter(index => index == (only else index))
   expect emulate(network, run, _ => {}, probed.map(index => network.routers.id_at(index)))
-    == Summary { ..emulate(network, run, _ => {}), probes: modeled_probes(network, run, probed) }
+    == Summary {
+      ..emulate(network, run, _ => {}),
+      probes: total(modeled_probes(network, run, probed)),
+    }
 }
 
 test "a stormy run's probes match the model, and do meet every fate and a partition" {
   network = stormy_mesh()
   run = Run { seed: 1, ticks: 100, policy: Policy { margin: 0, hold_down: each(0, 1) } }
   probes = emulate(network, run, _ => {}, network.routers.ids()).probes
-  expect probes == modeled_probes(network, run, List.filled_by(names.size, index => index))
+  expect probes == total(modeled_probes(network, run, List.filled_by(names.size, index => index)))
   expect probes.looped > 0 and probes.dropped > 0 and probes.extra_micros > 0
 
   // The router a is cut off from the other seven for ticks 9 to 18.
   expect modeled_first_measured(network, run) is some(first)
     and probes.sent() == (100 - first) * 8 * 7 - 10 * 2 * 7
+}
+
+test "a setting's worst loss and worst run are those of the router that suffers most" (
+  wires: List<Wire>,
+  first_seed: u32,
+  hold_down: Small,
+  only: Node?,
+) {
+  network = mesh_of(wires)
+  policy = Policy { margin: 0, hold_down }
+  probed = List.filled_by(names.size, index => index).filter(index => index == (only else index))
+
+  // No router sends 1,000 probes, so 10^12 parts tell any two shares apart.
+  shares = List.filled_by(3, offset => {
+    run = Run { seed: u64(first_seed) + u64(offset), ticks: 25, policy }
+    senders = modeled_probes(network, run, probed).filter(tally => tally != Tally {})
+    senders
+        .map(tally => {
+          lost = tally.looped + tally.dropped
+          lost * 1_000_000_000_000 / (lost + tally.delivered)
+        })
+        .max()
+      else 0
+  })
+
+  worst = shares.max() else 0
+  ids = probed.map(index => network.routers.id_at(index))
+  plan = trials.Plan { first_seed, runs: 3, ticks: 25, probed: ids }
+  outcome = trials.try_all(network, plan, [policy])[0]
+  expect outcome.worst_lost.units == worst.ceil_div(10_000_000)
+  expect shares.find(worst) == Int(outcome.worst_seed) - first_seed
 }
