@@ -13,7 +13,7 @@
 7. A router that's in hold-down takes no new next hop.
 8. `converge` depends only on the routers, the links' bases and order, the margin, the hold-down and the run's length.
 9. From the first measured tick onward, each tick at which a destination isn't settled counts in exactly one recovery.
-10. The setting that `choose` chooses is within both limits in every run, and no other setting that's `ok` has fewer flaps.
+10. With the setting that `choose` chooses, no router loses more than `--max-lost` of its probes in any run, and no run's mean extra delay is above `--max-extra`. No other setting that's `ok` has fewer flaps.
 11. Every probe is exactly one of delivered, looped and dropped, and none arrives faster than the cheapest way.
 12. Each run of `choose` has the flaps and loops that `run` reports for that seed, setting and `--failover`, whatever else is tried or probed. So does each row of `compare`.
 13. With `--failover`, a route that loses its path, and isn't already in hold-down, takes the cheapest path on offer at that tick. That's one flap, with the cause of the loss.
@@ -45,6 +45,6 @@
 - A router that can reach a destination but hasn't yet learned a route to it still sends its probe, which is dropped.
 - A probe that leads into a loop is looped, even if its sender isn't a member.
 - `choose` ranks settings by their exact total of flaps, so two rows with the same `mean-flaps` needn't tie.
-- The worst run is found by the exact count of lost probes, and not by the rounded share. If none was lost, it's the first run.
+- Ties on `worst-lost-%` go by the rounded figure that's printed, though the worst run is found by the exact share.
 - The last line of `choose` gives `--failover` if it was used, even if the chosen hold-down is 0.
 - `--to` a router that has no links is allowed, and leaves every row `unprobed`.

@@ -97,7 +97,7 @@ A *recovery* is an unbroken stretch of ticks at which one destination isn't sett
 
 **To rank settings by how fast a drifting mesh settles, use `recover-mean`,** where lower is better, and `recover-max` for the worst case. `converge` only compares cold starts, since the seed, the drift and the outages don't affect it. A larger margin usually settles sooner by keeping slower paths, and `mean-ms` shows what that costs.
 
-Memory grows with the square of the number of routers, and time with routers × links × ticks. A grid of 49 routers runs about 5,000 ticks a second. One of 1,024 runs about 10, in about 120 MB. `compare` runs a setting on each core, and needs that memory for each. So does `choose`, with a run on each core. A run takes up to about 2.5 times as long if every router is probed, and barely longer with `--to`.
+Memory grows with the square of the number of routers, and time with routers × links × ticks. A grid of 49 routers runs about 5,000 ticks a second. One of 1,024 runs about 10, in about 120 MB. `compare` runs a setting on each core, and needs that memory for each. So does `choose`, with a run on each core, and it keeps about 50 bytes for each router in each of a setting's runs. A run takes up to about 2.5 times as long if every router is probed, and barely longer with `--to`.
 
 ## Choosing a setting
 
@@ -106,20 +106,20 @@ Memory grows with the square of the number of routers, and time with routers × 
     tmp/flapmesh choose examples/valley.mesh --margins 0,2,5,20 --hold-downs 0,10 --to gateway
 
     margin  hold-down  mean-flaps  mean-loops  probes  looped  dropped  worst-lost-%  worst-extra-ms     verdict
-         0          0       758.3        35.0   49850    1717      670         6.761           0.156       lossy
-         0         10       618.6        12.4   49850     887     6538        19.399           1.340  lossy,slow
-         2          0       379.5         3.8   49850     203      207         1.465           0.301       lossy
-         2         10       362.9         1.5   49850     139     1305         5.838           0.843       lossy
-         5          0       247.8         1.4   49850      54      118         0.522           0.655      chosen
-         5         10       246.8         0.1   49850       3      526         2.047           0.895       lossy
-        20          0        28.9         1.1   49850      40       99         0.522           2.594        slow
-        20         10        32.6         0.0   49850       0      527         1.324           2.598  lossy,slow
+         0          0       758.3        35.0   49850    1717      670         9.228           0.156       lossy
+         0         10       618.6        12.4   49850     887     6538        21.766           1.340  lossy,slow
+         2          0       379.5         3.8   49850     203      207         2.007           0.301       lossy
+         2         10       362.9         1.5   49850     139     1305         6.821           0.843       lossy
+         5          0       247.8         1.4   49850      54      118         0.602           0.655      chosen
+         5         10       246.8         0.1   49850       3      526         2.608           0.895       lossy
+        20          0        28.9         1.1   49850      40       99         0.602           2.594        slow
+        20         10        32.6         0.0   49850       0      527         1.405           2.598  lossy,slow
 
     use --margin 5 --hold-down 0 (worst run: --seed 1)
 
 A margin of 20 is far calmer here, but it slows traffic to the gateway by more than 1 ms. Without `--to` it would be chosen, since the short trips within the valley lower the mean. So name the destination that matters.
 
-The worst run is the first in which the chosen setting lost most probes. To see its flaps and loops, replay it, with the same `--ticks` if you gave any. The last line includes `--failover` if you gave that.
+The worst run is the first in which a sender lost the chosen setting's `worst-lost-%`, before rounding, or the first run if nothing was lost. To see its flaps and loops, replay it, with the same `--ticks` if you gave any. The last line includes `--failover` if you gave that.
 
     tmp/flapmesh run examples/valley.mesh --margin 5 --hold-down 0 --seed 1
 
@@ -138,11 +138,18 @@ At each tick from the first measured tick onward, even if the setting's own `con
 |-|-|
 | mean-flaps, mean-loops | per whole run, to the nearest tenth, with a half going up |
 | probes, looped, dropped | totals over all runs |
-| worst-lost-% | the highest share of one run's probes that were looped or dropped, rounded up |
-| worst-extra-ms | the highest mean extra delay of one run's delivered probes, rounded up; a run that delivers none has 0 |
+| worst-lost-% | the highest share of its own probes that any one sender lost, looped or dropped, in any one run, rounded up; a sender's probes to all probed destinations count together, and a router that sent none is left out |
+| worst-extra-ms | the highest mean extra delay of one run's delivered probes, over all senders, rounded up; a run that delivers none has 0 |
 | verdict | `lossy`, `slow` or `lossy,slow` if a worst figure is above its limit, `unprobed` if there were no probes, and else `ok` or `chosen` |
 
 Of the `ok` rows, the one with the fewest flaps in all is `chosen`. Ties go to the lower `worst-lost-%`, then the lower `worst-extra-ms`, and then the earlier row. If no row is `ok`, the last line is `no setting is within the limits`. Every row is `unprobed` if the run is too short to have a first measured tick, which more `--ticks` will mend, or if nothing could be reached.
+
+### What the limits don't cover
+
+- **One router's traffic to one destination.** A sender's probes count together, so one that probes 100 destinations can lose all of its probes to one of them, and be within a limit of 1%. Use `--to` for a destination that matters.
+- **One router's delay.** `worst-extra-ms` is a mean over all senders, so one router, or one probe, can be far slower than `--max-extra`.
+- **How long a gap lasts.** Both figures are over a whole run, so 1% of 1,000 ticks may be about 10 in a row, and more `--ticks` make the same outage count for less.
+- **Probes that weren't sent:** before the first measured tick, across a real partition, to other destinations than `--to`, or with seeds that weren't tried.
 
 ## What's proved, and what's tested
 
@@ -158,17 +165,15 @@ Proved, for every mesh and setting:
 - **Recoveries.** From the first measured tick onward, each tick at which a destination is found to be unsettled counts in exactly one of its recoveries, and no earlier tick does. Each destination's number of recoveries and their lengths follow from those ticks. Finding which ticks are unsettled is only tested.
 - **The still mesh.** It has every link up and at its `base`. For `converge` it has the row's margin and hold-down, and for the first measured tick it has 0 for both, so that tick is the same for every setting and seed. Each is one of the run's ticks, if there is one. That it's the right one is only tested.
 - **Links.** Every latency is between its link's floor and ceiling, and a link is down just at the ticks that it lists.
-- **Probes.** They're sent once at each tick from the first measured tick onward, after that tick's round. Each follows that tick's next hops, at that tick's latencies, and is counted as exactly one of delivered, looped and dropped. No extra delay is negative. Which routers send one, the size of its extra delay, and adding up a run's probes are only tested.
-- **The choice.** `choose` runs each setting with each seed, through the same emulation as `run`. Given those runs' counts, each setting's totals, worst figures, worst run and verdict are right. The chosen setting is within both limits in every run, before any rounding. No other setting that's `ok` has fewer flaps, ties go as this page says, and a setting is chosen whenever any is `ok`.
-
-**The limits cover only the probes that were sent, taken together.** They say nothing about the ticks before the first measured tick, or about any one router's traffic.
+- **Probes.** They're sent once at each tick from the first measured tick onward, after that tick's round. Each follows that tick's next hops, at that tick's latencies, and is counted for its own sender as exactly one of delivered, looped and dropped. No extra delay is negative. Which routers send one, the size of its extra delay, and adding up a router's probes over a run are only tested.
+- **The choice.** `choose` runs each setting with each seed, through the same emulation as `run`. Given each router's counts in those runs, each setting's totals, worst figures, worst run and verdict are right. With the chosen setting, no router loses more than `--max-lost` of its probes in any run, and no run's mean extra delay is above `--max-extra`, before any rounding. No other setting that's `ok` has fewer flaps, ties go as this page says, and a setting is chosen whenever any is `ok`.
 
 The compiler checks that the program uses no clock, no random numbers and no environment variables, and that the emulation has no input but the mesh and the options.
 
 Only tested:
 - **All that's printed, and the summary's totals and rounding.** Whole runs, with and without `--failover`, are compared line by line with a plain model, which shares only the file's reader and the links' latencies with the program. Calm meshes are compared with their shortest paths. The tables of `compare`, `choose` and `latencies` are compared with known ones.
 - **`converge`, the first measured tick, and which ticks are settled.** The same model checks all three. Other tests check that the seed, the drift, the outages and `--failover` don't change `converge`, and that every setting is sent as many probes.
-- **A run's counts of probes, and their extra delay.** The model sends each probe a hop at a time, finds the cheapest ways by another method, and has to reach the same counts and delays for a whole run.
+- **Each router's counts of probes, and their extra delay.** The model sends each probe a hop at a time, finds the cheapest ways by another method, and has to reach the same counts and delays for each router over a whole run.
 - **That `compare` and `choose` count the flaps and loops that `run` does,** whatever else is tried or probed, and with or without `--failover`.
 - **That the other options take effect:** `choose`'s `--margins`, `--hold-downs` and `--to`, and all those of `compare` and `latencies`.
 - **The noise:** that each link follows its own, and that it's smooth, stays within `drift`, and swings and peaks as often as this page says.

@@ -12,10 +12,10 @@ pub data Summary {
   flaps: Int = 0,
   loops: Int = 0,
   loop_ticks: Int = 0,
-  routed_ticks: Int = 0,    // one for each route that has a path, at each tick
-  cost_micros: i128 = 0,    // what the routers believed those paths to cost
-  unrouted_ticks: Int = 0,  // one for each route that's lost and not yet restored, at each tick
-  probes: Tally = Tally {},
+  routed_ticks: Int = 0,      // one for each route that has a path, at each tick
+  cost_micros: i128 = 0,      // what the routers believed those paths to cost
+  unrouted_ticks: Int = 0,    // one for each route that's lost and not yet restored, at each tick
+  senders: List<Tally> = [],  // each router's own probes, in the mesh's order
   times: convergence.Times = convergence.combine(none, []),
 }
 
@@ -50,16 +50,16 @@ pub fn emulate<E>(
   claim if succeeds { announce_all.calls.size == run.ticks + 1 }
 
   // Probes are sent once at each measured tick, after that tick's round.
-  claim before Tally.probe(_, state, destinations) {
+  claim before probes.send(_, state, destinations) {
     identical(state.network, network)
       and state.run == run
       and destinations == probed
       and state.tick == Engine.advance.calls.size
-      and state.tick - 1 == unmeasured_ticks(network, run.ticks) + Tally.probe.calls.size
+      and state.tick - 1 == unmeasured_ticks(network, run.ticks) + probes.send.calls.size
   }
 
   claim if succeeds and probed.size > 0 {
-    Tally.probe.calls.size == run.ticks - unmeasured_ticks(network, run.ticks)
+    probes.send.calls.size == run.ticks - unmeasured_ticks(network, run.ticks)
   }
 
   // Each destination's recoveries are counted over just as many ticks.
@@ -73,10 +73,11 @@ pub fn emulate<E>(
     result.times.first_measured == still_mesh.converge(network, still_mesh.baseline, run.ticks)
   }
 
-  var summary = Summary {}, state = Engine.new(network, run)
+  var summary = Summary { senders: List.filled(network.routers.size(), Tally {}) }
+  var state = Engine.new(network, run)
   for tick in 0..run.ticks {
     invariant Engine.advance.calls.size == tick and announce_all.calls.size == tick
-    invariant Tally.probe.calls.size
+    invariant probes.send.calls.size
       == if probed.size > 0 and state.first_measured is some(first) {
         max(tick - first, 0)
       } else {
@@ -90,7 +91,9 @@ pub fn emulate<E>(
 
     announce_all(state.advance(), edit summary, notify)
     for destination in state.destinations { summary.count_routes(destination.table) }
-    if probed.size > 0 and state.is_measured(tick) { summary.probes.probe(state, probed) }
+    if probed.size > 0 and state.is_measured(tick) {
+      probes.send(edit summary.senders, state, probed)
+    }
   }
 
   announce_all(state.open_loops(), edit summary, notify)

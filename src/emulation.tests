@@ -213,6 +213,7 @@ fn modeled(network: Mesh, run: Run) -> (List<Text>, Tick?, Summary) {
     routed_ticks: costs.size,
     cost_micros: costs.sum(),
     unrouted_ticks: models.sum(model => model.unrouted),
+    senders: List.filled(names.size, Tally {}),
     times: modeled_times(models, modeled_first_measured(network, run)),
   }
 
@@ -413,8 +414,8 @@ test "no setting is spared any probes: all are sent the same number" (
   policy = Policy { margin: mesh.Millis.units(margin * 500), hold_down: 10 * hold_down }
   ticks: Tick = each(4, 35)
   sent = [policy, Policy { margin: 0, hold_down: 0 }].map(tried => {
-    emulate(network, Run { seed, ticks, policy: tried }, _ => {}, network.routers.ids()).probes
-      .sent()
+    summary = emulate(network, Run { seed, ticks, policy: tried }, _ => {}, network.routers.ids())
+    summary.senders.map(sender => sender.sent())
   })
 
   expect sent[0] == sent[1]
@@ -520,15 +521,6 @@ fn modeled_probes(network: Mesh, run: Run, probed: [Int]) -> List<Tally> {
   tallies
 }
 
-fn total(tallies: [Tally]) -> Tally {
-  Tally {
-    delivered: tallies.sum(tally => Int(tally.delivered)),
-    looped: tallies.sum(tally => Int(tally.looped)),
-    dropped: tallies.sum(tally => Int(tally.dropped)),
-    extra_micros: tallies.sum(tally => tally.extra_micros),
-  }
-}
-
 test "probes match the model, and change nothing else" (
   wires: List<Wire>,
   seed: u64,
@@ -549,22 +541,19 @@ test "probes match the model, and change nothing else" (
 
   probed = List.filled_by(names.size, index => index).filter(index => index == (only else index))
   expect emulate(network, run, _ => {}, probed.map(index => network.routers.id_at(index)))
-    == Summary {
-      ..emulate(network, run, _ => {}),
-      probes: total(modeled_probes(network, run, probed)),
-    }
+    == Summary { ..emulate(network, run, _ => {}), senders: modeled_probes(network, run, probed) }
 }
 
 test "a stormy run's probes match the model, and do meet every fate and a partition" {
   network = stormy_mesh()
   run = Run { seed: 1, ticks: 100, policy: Policy { margin: 0, hold_down: each(0, 1) } }
-  probes = emulate(network, run, _ => {}, network.routers.ids()).probes
-  expect probes == total(modeled_probes(network, run, List.filled_by(names.size, index => index)))
-  expect probes.looped > 0 and probes.dropped > 0 and probes.extra_micros > 0
+  senders = emulate(network, run, _ => {}, network.routers.ids()).senders
+  expect senders == modeled_probes(network, run, List.filled_by(names.size, index => index))
+  expect senders.any(sender => sender.looped > 0 and sender.dropped > 0 and sender.extra_micros > 0)
 
   // The router a is cut off from the other seven for ticks 9 to 18.
   expect modeled_first_measured(network, run) is some(first)
-    and probes.sent() == (100 - first) * 8 * 7 - 10 * 2 * 7
+    and senders.sum(sender => sender.sent()) == (100 - first) * 8 * 7 - 10 * 2 * 7
 }
 
 test "a setting's worst loss and worst run are those of the router that suffers most" (

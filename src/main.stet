@@ -38,8 +38,8 @@ data Sweep {
 
 data Search {
   runs: RunCount = 10,     // how many seeds to try, counting up from --seed
-  max_lost: Percent = 1,   // the share of a run's probes that may be lost
-  max_extra: Latency = 1,  // the mean extra delay that a run's probes may have
+  max_lost: Percent = 1,   // the share of its own probes that any router may lose in a run
+  max_extra: Latency = 1,  // the mean extra delay that a run's probes may have, over all senders
   to: cli.AnyText?,        // probe only this destination
 }
 

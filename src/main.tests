@@ -354,14 +354,14 @@ test "choose finds the calmest setting that's within the limits" with scenarios 
   with_topology(valley, () => {
     expected = """
       margin  hold-down  mean-flaps  mean-loops  probes  looped  dropped  worst-lost-%  worst-extra-ms  verdict
-           0          0       758.3        35.0  299100    1717      670         1.127           0.025    lossy
-           0         10       618.6        12.4  299100     887     6948         3.401           0.257    lossy
-           2          0       379.5         3.8  299100     203      207         0.245           0.089       ok
-           2         10       362.9         1.5  299100     139     1705         1.141           0.211    lossy
-           5          0       247.8         1.4  299100      54      118         0.087           0.219       ok
-           5         10       246.8         0.1  299100       3      916         0.509           0.277       ok
-          20          0        28.9         1.1  299100      40       99         0.087           0.899   chosen
-          20         10        32.6         0.0  299100       0      967         0.388           0.899       ok
+           0          0       758.3        35.0  299100    1717      670         1.846           0.025    lossy
+           0         10       618.6        12.4  299100     887     6948         4.354           0.257    lossy
+           2          0       379.5         3.8  299100     203      207         0.402           0.089       ok
+           2         10       362.9         1.5  299100     139     1705         1.365           0.211    lossy
+           5          0       247.8         1.4  299100      54      118         0.121           0.219       ok
+           5         10       246.8         0.1  299100       3      916         1.004           0.277    lossy
+          20          0        28.9         1.1  299100      40       99         0.121           0.899   chosen
+          20         10        32.6         0.0  299100       0      967         1.004           0.899    lossy
 
       use --margin 20 --hold-down 0 (worst run: --seed 8)
       """
@@ -374,14 +374,14 @@ test "choose can probe one destination, and still counts the whole mesh's flaps"
   with_topology(valley, () => {
     expected = """
       margin  hold-down  mean-flaps  mean-loops  probes  looped  dropped  worst-lost-%  worst-extra-ms     verdict
-           0          0       758.3        35.0   49850    1717      670         6.761           0.156       lossy
-           0         10       618.6        12.4   49850     887     6538        19.399           1.340  lossy,slow
-           2          0       379.5         3.8   49850     203      207         1.465           0.301       lossy
-           2         10       362.9         1.5   49850     139     1305         5.838           0.843       lossy
-           5          0       247.8         1.4   49850      54      118         0.522           0.655      chosen
-           5         10       246.8         0.1   49850       3      526         2.047           0.895       lossy
-          20          0        28.9         1.1   49850      40       99         0.522           2.594        slow
-          20         10        32.6         0.0   49850       0      527         1.324           2.598  lossy,slow
+           0          0       758.3        35.0   49850    1717      670         9.228           0.156       lossy
+           0         10       618.6        12.4   49850     887     6538        21.766           1.340  lossy,slow
+           2          0       379.5         3.8   49850     203      207         2.007           0.301       lossy
+           2         10       362.9         1.5   49850     139     1305         6.821           0.843       lossy
+           5          0       247.8         1.4   49850      54      118         0.602           0.655      chosen
+           5         10       246.8         0.1   49850       3      526         2.608           0.895       lossy
+          20          0        28.9         1.1   49850      40       99         0.602           2.594        slow
+          20         10        32.6         0.0   49850       0      527         1.405           2.598  lossy,slow
 
       use --margin 5 --hold-down 0 (worst run: --seed 1)
       """
@@ -394,10 +394,10 @@ test "choose exits with 1 if no setting is within the limits" with scenarios {
   with_topology(valley, () => {
     expected = """
       margin  hold-down  mean-flaps  mean-loops  probes  looped  dropped  worst-lost-%  worst-extra-ms     verdict
-           0          0       380.5        17.8   59640     331      156         1.080           0.026       lossy
-           1          0       244.0         6.5   59640     142      116         0.510           0.051  lossy,slow
-           2          0       202.0         3.5   59640      62       83         0.430           0.100  lossy,slow
-           5          0       118.8         1.5   59640      30       38         0.175           0.236  lossy,slow
+           0          0       380.5        17.8   59640     331      156         1.811           0.026       lossy
+           1          0       244.0         6.5   59640     142      116         0.846           0.051  lossy,slow
+           2          0       202.0         3.5   59640      62       83         0.604           0.100  lossy,slow
+           5          0       118.8         1.5   59640      30       38         0.242           0.236  lossy,slow
 
       no setting is within the limits
       """
@@ -419,10 +419,10 @@ test "probes meet loops and dead ends, but aren't sent across a partition" with 
   with_topology(tailed_ring, () => {
     expected = """
       margin  hold-down  mean-flaps  mean-loops  probes  looped  dropped  worst-lost-%  worst-extra-ms  verdict
-           0          0        41.0         2.0     282       8       10         6.383           0.432   chosen
-           0          3        48.0         0.0     282       0       46        16.313           0.526       ok
+           0          0        41.0         2.0     282       8       10         8.334           0.432   chosen
+           0          3        48.0         0.0     282       0       46        18.182           0.526       ok
           30          0        22.0         1.0     282       0        0         0.000           7.547     slow
-          30          3        24.0         0.0     282       0       14         4.965           7.247     slow
+          30          3        24.0         0.0     282       0       14        11.112           7.247     slow
 
       use --margin 0 --hold-down 0 (worst run: --seed 1)
       """
@@ -520,7 +520,7 @@ test "a destination with no links is unprobed, and any router can be named" with
 test "a probe is dropped by a sender that hasn't learned its route yet" with scenarios {
   with_topology("router a b c\nlink a b base=1 down=0..3\nlink b c base=1", () => {
     expect first_row("--ticks 6 --runs 1 --to a").join(" ")
-      == "0 0 0.0 0.0 4 0 1 25.000 0.000 lossy"
+      == "0 0 0.0 0.0 4 0 1 50.000 0.000 lossy"
   })
 }
 
@@ -537,10 +537,16 @@ test "choose sees the harm that a setting does during its own cold start" with s
     link s d base=1 down=10 down=100
     """
   with_topology(stub, () => {
-    printed = run_command("choose net --margins 0 --hold-downs 0,10,400 --to d").stdout
-    expect printed.ends_with("\nuse --margin 0 --hold-down 0 (worst run: --seed 1)\n")
-    expect printed.lines()[1..4].map(row => row.words().list()[4..7].join(" "))
-      == ["49780 0 0", "49780 0 180", "49780 0 3980"]
+    expected = """
+      margin  hold-down  mean-flaps  mean-loops  probes  looped  dropped  worst-lost-%  worst-extra-ms  verdict
+           0          0        46.0         2.0   49780       0        0         0.000           0.000   chosen
+           0         10        46.0         0.0   49780       0      180         1.811           0.005    lossy
+           0        400        26.0         0.0   49780       0     3980        40.041           0.261    lossy
+
+      use --margin 0 --hold-down 0 (worst run: --seed 1)
+      """
+    expect run_command("choose net --margins 0 --hold-downs 0,10,400 --to d")
+      == CommandResult { stdout: "{expected}\n" }
   })
 }
 
@@ -730,12 +736,23 @@ test "without the flag, choose counts the drops of a hold-down" with scenarios {
     expected = """
       margin  hold-down  mean-flaps  mean-loops  probes  looped  dropped  worst-lost-%  worst-extra-ms  verdict
            0          0        16.0         0.0     468       0        0         0.000           0.000       ok
-           0         10         4.0         0.0     468       0       40         8.548           0.000   chosen
+           0         10         4.0         0.0     468       0       40        12.821           0.000   chosen
 
       use --margin 0 --hold-down 10 (worst run: --seed 1)
       """
-    expect run_command("choose net --runs 2 --ticks 40 --margins 0 --hold-downs 0,10 --max-lost 10")
+    runs = "--runs 2 --ticks 40 --margins 0 --hold-downs 0,10"
+    expect run_command("choose net {runs} --max-lost 12.821")
       == CommandResult { stdout: "{expected}\n" }
+
+    stricter = """
+      margin  hold-down  mean-flaps  mean-loops  probes  looped  dropped  worst-lost-%  worst-extra-ms  verdict
+           0          0        16.0         0.0     468       0        0         0.000           0.000   chosen
+           0         10         4.0         0.0     468       0       40        12.821           0.000    lossy
+
+      use --margin 0 --hold-down 0 (worst run: --seed 1)
+      """
+    expect run_command("choose net {runs} --max-lost {each("10", "12.82")}")
+      == CommandResult { stdout: "{stricter}\n" }
   })
 }
 
@@ -787,6 +804,14 @@ test "compare tries the margins and hold-downs that its help gives as the defaul
     expect help.contains("(0,1,2,5 by default)") and help.contains("(0 by default)")
     expect run_command("compare net --ticks 20")
       == run_command("compare net --ticks 20 --margins 0,1,2,5 --hold-downs 0")
+  })
+}
+
+test "the help says whose loss and whose delay the limits are on" with scenarios {
+  with_topology(ring, () => {
+    help = run_command("choose --help").stdout
+    expect help.contains("its own probes that any router may lose")
+    expect help.contains("over all senders")
   })
 }
 

@@ -9,6 +9,7 @@ import ./routing { Table }
 
 part probes_rules
 
+// What became of the probes that one router sent.
 pub data Tally {
   delivered: Size = 0,
   looped: Size = 0,
@@ -20,12 +21,13 @@ pub fn Tally.lost(self) -> Int { @looped + @dropped }
 
 pub fn Tally.sent(self) -> Int { @delivered + @lost() }
 
-// Sends the probes of the engine's latest tick to each of these destinations.
-pub fn Tally.probe(edit self, state: Engine, destinations: [Id<Router>]) {
+// Sends the probes of the engine's latest tick to each of these destinations. There's a tally for
+// each router, in the mesh's order.
+pub fn send(edit tallies: List<Tally>, state: Engine, destinations: [Id<Router>]) {
   // Each destination's probes are counted once, with the fates that its next hops give them.
-  claim Tally.count_all.calls.size == destinations.size
-  claim before Tally.count_all(_, fates, _, position) {
-    destinations.get(Tally.count_all.calls.size) == state.network.routers.id_at(position)
+  claim count_all.calls.size == destinations.size
+  claim before count_all(_, fates, _, position) {
+    destinations.get(count_all.calls.size) == state.network.routers.id_at(position)
       and fates.size == state.network.routers.values.size
       and every sender, fate in fates {
         forwarding.is_fate(
@@ -51,7 +53,7 @@ pub fn Tally.probe(edit self, state: Engine, destinations: [Id<Router>]) {
     }
 
     proof none_is_faster(hops, position, least_costs, fates)
-    @count_all(fates, least_costs, position)
+    count_all(edit tallies, fates, least_costs, position)
   }
 }
 
@@ -65,38 +67,37 @@ fn hops_of(network: Mesh, links: [LinkState], table: Table) -> List<Hop?> {
 }
 
 // A router that has no way to the destination sends nothing.
-fn Tally.count_all(edit self, fates: [Fate], least_costs: [Int?], destination: Size) {
+fn count_all(edit tallies: List<Tally>, fates: [Fate], least_costs: [Int?], destination: Size) {
   // No probe arrives faster than the cheapest way.
   proved require every sender, fate in fates {
     if fate is :delivered(micros) { cost_at(least_costs, sender) <= micros }
   }
 
-  // Each probe is counted as exactly one of the three.
-  claim @has_counted(
-    old self,
-    fates,
-    least_costs,
-    senders_below(least_costs, destination, fates.size),
-  )
-  claim @extra_micros >= old @extra_micros
+  // Each probe is counted for its own sender, as exactly one of the three.
+  claim tallies.size == (old tallies).size
+  claim every sender, tally in tallies {
+    if sender != destination
+        and fates.get(sender) is some(fate)
+        and least_costs.get(sender) is some(some(least)) {
+      tally.has_counted((old tallies)[sender], fate, least)
+    } else {
+      tally == (old tallies)[sender]
+    }
+  }
+
+  claim every sender, tally in tallies { tally.extra_micros >= (old tallies)[sender].extra_micros }
 
   for sender, fate in fates {
-    invariant @has_counted(
-      old self,
-      fates,
-      least_costs,
-      senders_below(least_costs, destination, sender),
-    )
-
     if sender == destination { continue }
     least = least_costs[sender] else continue
+    edit tally = tallies[sender]
     match fate {
       :delivered(micros) => {
-        @delivered += 1
-        @extra_micros += micros - least
+        tally.delivered += 1
+        tally.extra_micros += micros - least
       }
-      :looped => @looped += 1
-      :dropped => @dropped += 1
+      :looped => tally.looped += 1
+      :dropped => tally.dropped += 1
     }
   }
 }

@@ -1,33 +1,13 @@
 // What counting the probes has to do. None of this calls the code that it judges.
 part of probes
 
-// The routers before `end` that send a probe.
-spec fn senders_below(least_costs: [Int?], destination: Size, end: Int) -> [Int] {
-  range_list(0, end).filter(router => {
-    router != destination and least_costs.get(router) is some(some(_))
-  })
-}
-
-// The tally has gained one probe from each of these senders.
-spec fn Tally.has_counted(
-  self,
-  before: Tally,
-  fates: [Fate],
-  least_costs: [Int?],
-  senders: [Int],
-) -> Bool {
-  @delivered + @looped + @dropped
-      == before.delivered + before.looped + before.dropped + senders.size
-    and @looped == before.looped + senders.count(each => fates.get(each) is some(:looped))
-    and @dropped == before.dropped + senders.count(each => fates.get(each) is some(:dropped))
+// The tally has gained one probe, which met this fate, and whose cheapest way cost `least`.
+spec fn Tally.has_counted(self, before: Tally, fate: Fate, least: Int) -> Bool {
+  @delivered == before.delivered + (if fate is :delivered(_) { 1 } else { 0 })
+    and @looped == before.looped + (if fate is :looped { 1 } else { 0 })
+    and @dropped == before.dropped + (if fate is :dropped { 1 } else { 0 })
     and @extra_micros
-      == before.extra_micros + senders.sum(each => {
-        if fates.get(each) is some(:delivered(micros)) {
-          micros - cost_at(least_costs, each)
-        } else {
-          0
-        }
-      })
+      == before.extra_micros + (if fate is :delivered(micros) { micros - least } else { 0 })
 }
 
 // Each router's next hop, with the latency that its link really has.

@@ -60,12 +60,20 @@ pub fn recommendation<E>(
   limits: Limits,
   write: fn(Str) fails E,
 ) -> Bool uses nothing {
-  // Traffic never suffers more than the user allowed, in any run of the setting that's advised.
+  // With the setting that's advised, no router loses more than the user allowed, in any run.
   claim before advice_line(advised) {
     policies.has(advised.policy) and every offset in 0..plan.runs {
-      tally = trials.run_once(network, plan, advised.policy, offset).probes
-      trials.loses_at_most(tally, limits.max_lost.units)
-        and trials.delays_at_most(tally, limits.max_extra.units)
+      every sender in trials.run_once(network, plan, advised.policy, offset).senders {
+        trials.loses_at_most(sender, limits.max_lost.units)
+      }
+    }
+  }
+
+  // Nor is any run's mean extra delay above its limit.
+  claim before advice_line(advised) {
+    every offset in 0..plan.runs {
+      summary = trials.run_once(network, plan, advised.policy, offset)
+      trials.delays_at_most(summary, limits.max_extra.units)
     }
   }
 
@@ -91,6 +99,7 @@ pub fn recommendation<E>(
 
   write("{format_table(outcome_headings, rows)}\n")
   if chosen is some(index) {
+    proof trials.meets_looser_limits(outcomes[index], limits.max_lost.units, limits.max_extra.units)
     write("{advice_line(outcomes[index])}\n")
   } else {
     write("no setting is within the limits\n")

@@ -7,6 +7,8 @@ import ./mesh { Mesh, Millis, Router, Tick }
 import ./probes { Tally }
 import ./routing { Policy }
 
+part trials_rules
+
 pub type RunCount = Int where 1 <= it <= 10_000, "must be from 1 to 10000"
 
 pub type Thousandths = Decimal(3)
@@ -28,9 +30,9 @@ pub data Outcome {
   probes: Int,
   looped: Int,
   dropped: Int,
-  worst_lost: Percent,  // the highest share of one run's probes that were lost
+  worst_lost: Percent,  // the highest share of its own probes that one sender lost in one run
   worst_extra: Millis,  // the highest mean extra delay of one run's delivered probes
-  worst_seed: u64,      // the first with which most probes were lost
+  worst_seed: u64,      // the first with which a sender lost that share, before rounding
 }
 
 // Returns each policy's outcome. There may be few policies or few runs, so both share the cores.
@@ -69,18 +71,56 @@ fn sum_up(policy: Policy, first_seed: u64, runs: [Summary]) -> Outcome {
   claim is_worst_delay(runs, result.worst_extra.units)
   claim is_worst_run(runs, result.worst_seed - first_seed)
 
-  worst = runs.find_max_by(run => run.probes.lost()) else panic("there's at least one run")
+  (worst_run, worst_sender) = find_worst(runs)
+  worst_lost = lost_share(worst_sender)
+  proof bounds_the_rest(worst_sender, worst_lost.units)
+
+  var delivered = 0, looped = 0, dropped = 0
+  for index, run in runs {
+    invariant delivered == runs[..index].sum(each => delivered_in(each))
+    invariant looped == runs[..index].sum(each => looped_in(each))
+    invariant dropped == runs[..index].sum(each => dropped_in(each))
+
+    delivered += run.senders.sum(sender => sender.delivered)
+    looped += run.senders.sum(sender => sender.looped)
+    dropped += run.senders.sum(sender => sender.dropped)
+  }
+
   Outcome {
     policy,
     flaps: runs.sum(run => run.flaps),
     loops: runs.sum(run => run.loops),
-    probes: runs.sum(run => run.probes.sent()),
-    looped: runs.sum(run => run.probes.looped),
-    dropped: runs.sum(run => run.probes.dropped),
-    worst_lost: runs.map(run => lost_share(run.probes)).max() else 0,
-    worst_extra: runs.map(run => mean_extra(run.probes)).max() else 0,
-    worst_seed: first_seed + u64(worst),
+    probes: delivered + looped + dropped,
+    looped,
+    dropped,
+    worst_lost,
+    worst_extra: runs.map(run => mean_extra(run)).max() else 0,
+    worst_seed: first_seed + u64(worst_run),
   }
+}
+
+// Returns the first run in which a sender lost the highest share, and that sender's tally. If
+// nothing was lost, that's the first run, and a tally with no loss.
+fn find_worst(runs: [Summary]) -> (Size, Tally) {
+  claim none_beats(runs, result.1) and is_first_with(runs, result.0, result.1)
+
+  var worst_run: Size = 0, worst = Tally { delivered: 1 }
+  for index, run in runs {
+    invariant none_beats(runs[..index], worst) and is_first_with(runs, worst_run, worst)
+
+    for at, sender in run.senders {
+      invariant none_beats(runs[..index], worst) and is_first_with(runs, worst_run, worst)
+      invariant every other in run.senders[..at] { not loses_more(other, worst) }
+
+      if i128(sender.lost()) * worst.sent() > i128(worst.lost()) * sender.sent() {
+        proof passes_the_rest(sender, worst)
+        worst_run = index
+        worst = sender
+      }
+    }
+  }
+
+  (worst_run, worst)
 }
 
 // Both of these round up, so that any loss shows, and no run that's over a limit seems within it.
@@ -91,59 +131,15 @@ fn lost_share(tally: Tally) -> Percent {
   Thousandths.units(divide_up(i128(tally.lost()) * 100_000, tally.sent()))
 }
 
-fn mean_extra(tally: Tally) -> Millis {
-  claim delays_at_most(tally, result.units)
-  claim result == 0 or not delays_at_most(tally, result.units - 1)
+fn mean_extra(run: Summary) -> Millis {
+  claim delays_at_most(run, result.units)
+  claim result == 0 or not delays_at_most(run, result.units - 1)
 
-  Millis.units(divide_up(tally.extra_micros, tally.delivered))
+  extra_micros = run.senders.sum(sender => sender.extra_micros)
+  Millis.units(divide_up(extra_micros, run.senders.sum(sender => sender.delivered)))
 }
 
 // With no probes to share it, the answer is 0.
 fn divide_up(total: i128, probe_count: Int) -> Int {
   Int(total.div_round(probe_count, :ceiling) else 0)
-}
-
-pub spec fn Outcome.sums_up(self, runs: [Summary], first_seed: u64) -> Bool {
-  @has_totals_of(runs)
-    and is_worst_share(runs, @worst_lost.units)
-    and is_worst_delay(runs, @worst_extra.units)
-    and is_worst_run(runs, @worst_seed - first_seed)
-}
-
-spec fn Outcome.has_totals_of(self, runs: [Summary]) -> Bool {
-  @flaps == runs.sum(run => run.flaps)
-    and @loops == runs.sum(run => run.loops)
-    and @looped == runs.sum(run => run.probes.looped)
-    and @dropped == runs.sum(run => run.probes.dropped)
-    and @probes == runs.sum(run => run.probes.delivered + lost_in(run))
-}
-
-// Each worst figure is the lowest that no run is above.
-spec fn is_worst_share(runs: [Summary], share: Int) -> Bool {
-  (every run in runs { loses_at_most(run.probes, share) })
-    and (share == 0 or any run in runs { not loses_at_most(run.probes, share - 1) })
-}
-
-spec fn is_worst_delay(runs: [Summary], micros: Int) -> Bool {
-  (every run in runs { delays_at_most(run.probes, micros) })
-    and (micros == 0 or any run in runs { not delays_at_most(run.probes, micros - 1) })
-}
-
-// No run lost more than this one, and each earlier one lost less.
-spec fn is_worst_run(runs: [Summary], worst: Int) -> Bool {
-  0 <= worst < runs.size
-    and (every run in runs { lost_in(run) <= lost_in(runs[worst]) })
-    and every run in runs[..worst] { lost_in(run) < lost_in(runs[worst]) }
-}
-
-spec fn lost_in(run: Summary) -> Int { run.probes.looped + run.probes.dropped }
-
-// The share is in thousandths of a percent. Neither of these rounds anything.
-pub spec fn loses_at_most(tally: Tally, share: Int) -> Bool {
-  (tally.looped + tally.dropped) * 100_000
-    <= share * (tally.delivered + tally.looped + tally.dropped)
-}
-
-pub spec fn delays_at_most(tally: Tally, mean_micros: Int) -> Bool {
-  tally.delivered == 0 or tally.extra_micros <= mean_micros * tally.delivered
 }

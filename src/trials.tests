@@ -3,14 +3,15 @@ import ./topology
 const valley: Str = embed "../examples/valley.mesh"
 const plain = Policy { margin: 0, hold_down: 0 }
 
-fn outcome_of(tallies: [Tally]) -> Outcome {
-  sum_up(plain, 5, tallies.map(probes => Summary { flaps: 3, loops: 1, probes }))
+// Each run is a list of its senders.
+fn outcome_of(runs: [List<Tally>]) -> Outcome {
+  sum_up(plain, 5, runs.map(senders => Summary { flaps: 3, loops: 1, senders }))
 }
 
 test "counts are added up, and each worst figure comes from its own run" {
   slow = Tally { delivered: 9, looped: 1, extra_micros: 18_000 }
   lossy = Tally { delivered: 5, looped: 2, dropped: 3, extra_micros: 5 }
-  expect outcome_of([slow, lossy, lossy]) == Outcome {
+  expect outcome_of([[slow], [lossy], [lossy]]) == Outcome {
     policy: plain,
     flaps: 9,
     loops: 3,
@@ -23,19 +24,34 @@ test "counts are added up, and each worst figure comes from its own run" {
   }
 }
 
-test "the least loss or delay shows, and the worst run is found by exact counts" {
+test "the least loss or delay shows, and the worst run is found by exact shares" {
   many = 4_000_000_000_000_000
   outcome = outcome_of([
-    Tally { delivered: many - 1, dropped: 1, extra_micros: 1 },
-    Tally { delivered: many - 2, dropped: 2 },
+    [Tally { delivered: many - 1, dropped: 1, extra_micros: 1 }],
+    [Tally { delivered: many - 2, dropped: 2 }],
   ])
 
   expect outcome.worst_lost == 0.001 and outcome.worst_extra == 0.001 and outcome.worst_seed == 6
 }
 
 test "a run that delivers nothing has no extra delay" {
-  outcome = outcome_of([Tally { looped: 200_000_000_000_000 }])
+  outcome = outcome_of([[Tally { looped: 200_000_000_000_000 }]])
   expect outcome.worst_lost == 100 and outcome.worst_extra == 0
+}
+
+test "loss is the worst sender's, and delay is a mean over all senders" {
+  busy = Tally { delivered: 90, dropped: 10 }
+  quiet = Tally { delivered: 2, looped: 1, extra_micros: 92_000 }
+  outcome = outcome_of([[busy, busy], [Tally {}, busy, quiet]])
+  expect outcome.worst_lost == 33.334 and outcome.worst_extra == 1 and outcome.worst_seed == 6
+}
+
+test "of runs with the same worst share, or with no loss, the first is the worst" {
+  third = Tally { delivered: 2, dropped: 1 }
+  expect outcome_of([[Tally {}], [third], [Tally { delivered: 200, looped: 100 }]]).worst_seed == 6
+
+  calm = outcome_of([[Tally {}], [Tally { delivered: 7 }]])
+  expect calm.worst_lost == 0 and calm.worst_seed == 5
 }
 
 test has_enough_seeds {
