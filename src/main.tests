@@ -479,6 +479,13 @@ test "choose refuses a router that isn't in the file, and seeds that don't exist
   })
 }
 
+test "a second --to is refused" with scenarios {
+  with_topology(valley, () => {
+    expect run_command("choose net --margins 0,2,5,20 --to gateway --to clinic")
+      == refused("--to was given twice (see --help)")
+  })
+}
+
 test "choose refuses a value that's out of range, or has too many places" with scenarios {
   with_topology(ring, () => {
     for (option, problem) in [
