@@ -47,4 +47,5 @@
 - `choose` ranks settings by their exact total of flaps, so two rows with the same `mean-flaps` needn't tie.
 - Ties on `worst-lost-%` go by the rounded figure that's printed, though the worst run is found by the exact share.
 - The last line of `choose` gives `--failover` if it was used, even if the chosen hold-down is 0.
+- `--failover` takes no value, so it may be repeated.
 - `--to` a router that has no links is allowed, and leaves every row `unprobed`.

@@ -26,7 +26,7 @@ That prints a line for each event, such as these, and then a summary.
 
     tmp/flapmesh latencies examples/valley.mesh --ticks 3
 
-`--help` after a command lists its options. The exit code is 1 if `choose` finds no setting, 2 for a wrong option or file, and 3 if output was lost.
+`--help` after a command lists its options. An option that takes a value is refused if it's given twice, even with the same value. The exit code is 1 if `choose` finds no setting, 2 for a wrong option or file, and 3 if output was lost.
 
 ## The topology file
 
@@ -146,7 +146,7 @@ Of the `ok` rows, the one with the fewest flaps in all is `chosen`. Ties go to t
 
 ### What the limits don't cover
 
-- **One router's traffic to one destination.** A sender's probes count together, so one that probes 100 destinations can lose all of its probes to one of them, and be within a limit of 1%. Use `--to` for a destination that matters.
+- **One router's traffic to one destination.** A sender's probes count together, so one that probes 100 destinations can lose all of its probes to one of them, and be within a limit of 1%. Use `--to` for a destination that matters, and run `choose` once for each if there are several.
 - **One router's delay.** `worst-extra-ms` is a mean over all senders, so one router, or one probe, can be far slower than `--max-extra`.
 - **How long a gap lasts.** Both figures are over a whole run, so 1% of 1,000 ticks may be about 10 in a row, and more `--ticks` make the same outage count for less.
 - **Probes that weren't sent:** before the first measured tick, across a real partition, to other destinations than `--to`, or with seeds that weren't tried.

@@ -12,6 +12,7 @@ import ./topology
 import ./trials { Percent, Plan, RunCount }
 
 // Emulates distance-vector routing on a mesh whose link latencies drift.
+// An option that takes a value may be given only once.
 data Options {
   seed: u64 = 1,       // chooses the noise
   ticks: Tick = 1000,  // how many routing rounds to run
@@ -167,7 +168,7 @@ fn report_error(exit_code: u8, message: Str) -> u8 {
 
 // With no clock, random numbers or variables, the options and the file decide the report.
 fn main() -> u8 uses Console, Env.args, Exit.quit, Log, Stdout, files.read {
-  options = cli.read<Options>("flapmesh") catch e { return cli.report(e) }
+  options = cli.read<Options>("flapmesh", reject_repeats: true) catch e { return cli.report(e) }
   run(options) catch failure {
     match failure {
       :bad_input(message) => report_error(2, message)

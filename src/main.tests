@@ -486,6 +486,35 @@ test "a second --to is refused" with scenarios {
   })
 }
 
+// The options come from the help, so one that's added later is tried too.
+test "every option that takes a value is refused the second time" with scenarios {
+  with_topology(ring, () => {
+    command = each("run", "compare", "choose", "latencies")
+    help = run_command("{command} --help").stdout
+    usages =
+      help.lines().filter_map(line => line.strip_prefix("  --")).map(line => line.cut_text("  ").0)
+    expect usages.has("seed N") and usages.has("ticks N")
+    for usage in usages {
+      (name, some(_)) = usage.cut(' ') else continue
+      for again in ["--{name} 1", "--{name}=2"] {
+        expect run_command("{command} --{name} 1 net {again}")
+          == refused("--{name} was given twice (see --help)")
+      }
+    }
+
+    expect run_command("--seed 1 {command} net --seed 1")
+      == refused("--seed was given twice (see --help)")
+  })
+}
+
+test "a flag may be repeated, and the help says what may not" with scenarios {
+  with_topology(spur, () => {
+    once = "{each("run", "compare", "choose")} net --ticks 30 --failover"
+    expect run_command("{once} --failover") == run_command(once)
+    expect run_command("--help").stdout.contains("takes a value may be given only once")
+  })
+}
+
 test "choose refuses a value that's out of range, or has too many places" with scenarios {
   with_topology(ring, () => {
     for (option, problem) in [
