@@ -24,7 +24,7 @@
 - Hold-down starts at every flap, and is for one router and one destination. It delays a second move. It also leaves a lost route unreplaced for that long, as in RIP, unless the route fails over.
 - A path is lost only when its link is down, or its next hop withdraws it, routes back through this router, or offers too many hops.
 - A flap is every change of a next hop, including to none and back, apart from the first that a router learns for a destination.
-- The limit on hops is the number of routers in the file, and isn't a setting, since it never cuts off a real path.
+- The limit on hops is the number of routers in the file, and isn't a setting.
 - A route that has never existed isn't unrouted. Two routers whose link has `down=0..499` give `unrouted` 0, and with `down=1..499` they give 998.
 - A column of `latencies` is headed by its link's two routers, with `--` between, even if names that hold `--` make two headings the same. The columns are in the file's order.
 - A link's noise depends on the seed, its period and its two routers' names. Editing or reordering other links doesn't change it, and renaming one of its routers does.

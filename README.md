@@ -65,7 +65,19 @@ A flap is any change of next hop but the first, including to none and back. Its 
 | lost (too many hops) | the path has as many hops as there are routers, so it has been round a loop |
 | restored | a route that was lost has a path again |
 
-The limit on hops is the number of routers, so it never cuts off a real path. A loop can therefore last longer in a larger file, even if the other routers have no links: the same loop of three may last 2 ticks among 6 routers, and 96 among 100.
+The limit on hops is the number of routers, so it never refuses a path that passes each router only once. A loop can therefore last longer in a larger file, even if the other routers have no links: the same loop of three may last 2 ticks among 6 routers, and 96 among 100.
+
+**The limit can also take away a route whose loop has just broken,** since the offer still counts the hops that it made round the loop. So a larger file can have different flaps and drops, even if the added routers have no links. Take this file, with `--hold-down 10 --failover`.
+
+    router gw a leaf b c
+    link gw a base=1 down=23
+    link gw b base=10
+    link a leaf base=2
+    link a b base=2
+    link a c base=5
+    link b c base=1
+
+At tick 24, `leaf` loses its route to `gw` for too many hops, though the next hops from `a` lead there with no loop. Add the line `router spare`, and it keeps that route: `unrouted` goes from 10 to 0, and `flaps` from 22 to 20.
 
 ### Failing over
 

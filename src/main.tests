@@ -732,6 +732,26 @@ test "a route that's already in hold-down doesn't fail over" with scenarios {
   })
 }
 
+test "a router with no links can change the flaps and drops, as README.md warns" with scenarios {
+  leafy = """
+    router gw a leaf b c
+    link gw a base=1 down=23
+    link gw b base=10
+    link a leaf base=2
+    link a b base=2
+    link a c base=5
+    link b c base=1
+    """
+  (spare, flaps, unrouted) = each(("", "22", "10"), ("router spare", "20", "0"))
+  with_topology("{leafy}\n{spare}", () => {
+    command = "run net --hold-down 10 --failover"
+    cells = last_row(command).words().map(cell => "{cell}")
+    expect cells[2] == flaps and cells[8] == unrouted
+    expect run_command(command).stdout.contains("tick 24  flap  leaf to gw: lost (too many hops)")
+      == spare.is_empty()
+  })
+}
+
 test "compare fails over with every setting" with scenarios {
   with_topology(spur, () => {
     expected = """
