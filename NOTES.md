@@ -1,7 +1,7 @@
 # Notes
 
 ## Open questions about the spec
-- Should `--failover` also replace a path that's lost while the route is still in the hold-down of an earlier flap? The ticket for it says that a lost path is replaced, but doesn't name rule 7, which forbids that, and none of its cases decides it. So rule 7 stands: such a route goes empty, and waits out a new hold-down. `choose` counts those drops, so routers that fail over even then would lose less than it says.
+None.
 
 ## Rules that must always hold
 1. A router moves a destination to a new next hop only if the new path beats the current one by more than the margin, or the current path has been lost.
