@@ -109,7 +109,7 @@ A *recovery* is an unbroken stretch of ticks at which one destination isn't sett
 
 **To rank settings by how fast a drifting mesh settles, use `recover-mean`,** where lower is better, and `recover-max` for the worst case. `converge` only compares cold starts, since the seed, the drift and the outages don't affect it. A larger margin usually settles sooner by keeping slower paths, and `mean-ms` shows what that costs.
 
-Memory grows with the square of the number of routers, and time with routers × links × ticks. A grid of 49 routers runs about 5,000 ticks a second. One of 1,024 runs about 10, in about 120 MB. `compare` runs a setting on each core, and needs that memory for each. So does `choose`, with a run on each core, and it keeps about 50 bytes for each router in each of a setting's runs. A run takes up to about 2.5 times as long if every router is probed, and barely longer with `--to`.
+Memory grows with the square of the number of routers, and time with routers × links × ticks. A grid of 49 routers runs about 5,000 ticks a second. One of 1,024 runs about 10, in about 120 MB. `compare` runs a setting on each core, and needs that memory for each. So does `choose`, with a run on each core, and it keeps about 50 bytes for each router in each run of the settings that are under way, so 10,000 runs of 49 routers take about 90 MB on four cores. A run takes up to about 2.5 times as long if every router is probed, and barely longer with `--to`.
 
 ## Choosing a setting
 
@@ -178,7 +178,7 @@ Proved, for every mesh and setting:
 - **The still mesh.** It has every link up and at its `base`. For `converge` it has the row's margin and hold-down, and for the first measured tick it has 0 for both, so that tick is the same for every setting and seed. Each is one of the run's ticks, if there is one. That it's the right one is only tested.
 - **Links.** Every latency is between its link's floor and ceiling, and a link is down just at the ticks that it lists.
 - **Probes.** They're sent once at each tick from the first measured tick onward, after that tick's round. Each follows that tick's next hops, at that tick's latencies, and is counted for its own sender as exactly one of delivered, looped and dropped. No extra delay is negative. Which routers send one, the size of its extra delay, and adding up a router's probes over a run are only tested.
-- **The choice.** `choose` runs each setting with each seed, through the same emulation as `run`. Given each router's counts in those runs, each setting's totals, worst figures, worst run and verdict are right. With the chosen setting, no router loses more than `--max-lost` of its probes in any run, and no run's mean extra delay is above `--max-extra`, before any rounding. No other setting that's `ok` has fewer flaps, ties go as this page says, and a setting is chosen whenever any is `ok`.
+- **The choice.** `choose` runs each setting with each seed, through the same emulation as `run`, so a setting's figures don't depend on which others are tried. Given each router's counts in those runs, each setting's totals, worst figures, worst run and verdict are right. With the chosen setting, no router loses more than `--max-lost` of its probes in any run, and no run's mean extra delay is above `--max-extra`, before any rounding. No other setting that's `ok` has fewer flaps, ties go as this page says, and a setting is chosen whenever any is `ok`.
 
 The compiler checks that the program uses no clock, no random numbers and no environment variables, and that the emulation has no input but the mesh and the options.
 

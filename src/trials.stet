@@ -106,6 +106,7 @@ fn find_worst(runs: [Summary]) -> (Size, Tally) {
 
   var worst_run: Size = 0, worst = Tally { delivered: 1 }
   for index, run in runs {
+    // It's the answer for the runs so far.
     invariant none_beats(runs[..index], worst) and is_first_with(runs, worst_run, worst)
 
     for at, sender in run.senders {
