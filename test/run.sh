@@ -62,8 +62,11 @@ grep -q 'lost (link down): .* => via ' failing || { echo "no route failed over";
 counted=$(awk '$3 == "flap" { f++ } $3 == "loop" { l++ } END { print f, l }' failing)
 expect_exit 0 "$PROGRAM" compare grid $options --margins 10 --hold-downs 3
 test "$counted" = "$(awk 'NR == 2 { print $3, $4 }' out)"
-expect_exit 0 "$PROGRAM" choose grid $options --margins 10 --hold-downs 3 --runs 1 --max-extra 1000
+expect_exit 1 "$PROGRAM" choose grid $options --margins 10 --hold-downs 3 --runs 1 --max-extra 1000
 test "$counted" = "$(awk 'NR == 2 { print $3 + 0, $4 + 0 }' out)"
+
+# That run loses under 0.1% of all its probes, but one router loses more than the limit.
+expect_text out '3511200    1090     2147         2.507           9.562    lossy'
 
 # A long list of outages doesn't slow each tick. This takes under a second, or else minutes.
 awk 'BEGIN {
