@@ -1,5 +1,6 @@
 // These tests run the real main on a simulated machine.
 import server/scenarios { CommandResult, run_command, start_command }
+import ./tables { Row }
 
 const valley: Str = embed "../examples/valley.mesh"
 
@@ -8,15 +9,25 @@ fn with_topology(text: Str, scene: fn()) {
   scenarios.run(main, autostart: false, files: [("net", text)], scene)
 }
 
+// What a command gives if it prints just these lines.
+fn printed(lines: Str, exit_code: Int = 0) -> CommandResult {
+  CommandResult { exit_code, stdout: "{lines}\n" }
+}
+
 fn refused(message: Str) -> CommandResult {
   CommandResult { exit_code: 2, stderr: "flapmesh: {message}\n" }
 }
 
+// The rows of the table that a command prints.
+fn rows_of(command: Str) -> List<Row> { tables.rows_in(run_command(command).stdout) }
+
+// The same, for a table that has just one row.
+fn row_of(command: Str) -> Row { tables.only_row_in(run_command(command).stdout) }
+
 test "latencies prints a row for each tick" with scenarios {
   with_topology("router a b c\nlink a b base=1.5\nlink c b base=20 down=1", () => {
-    expect run_command("latencies net --ticks 3") == CommandResult {
-      stdout: "tick\ta--b\tc--b\n0\t1.500\t20.000\n1\t1.500\tdown\n2\t1.500\t20.000\n",
-    }
+    expect run_command("latencies net --ticks 3")
+      == printed("tick\ta--b\tc--b\n0\t1.500\t20.000\n1\t1.500\tdown\n2\t1.500\t20.000")
   })
 }
 
@@ -31,7 +42,7 @@ const ring = """
 
 test "run reports each flap and each loop" with scenarios {
   with_topology(ring, () => {
-    expected = """
+    expect run_command("run net --ticks 20") == printed("""
       tick 5  flap  b to a: lost (link down): via a => no route
       tick 5  flap  a to b: lost (link down): via b => no route
       tick 5  flap  a to c: lost (link down): via b => no route
@@ -50,8 +61,7 @@ test "run reports each flap and each loop" with scenarios {
 
       margin  hold-down  flaps  loops  loop-ticks  converge  recover-mean  recover-max  unrouted  mean-ms
            0          0     14      1           1         2           1.4            3        28    1.454
-      """
-    expect run_command("run net --ticks 20") == CommandResult { stdout: "{expected}\n" }
+      """)
   })
 }
 
@@ -118,22 +128,16 @@ test "a move shows what both paths cost, and needs more than the margin" with sc
 
 test "hold-down keeps the loop from forming" with scenarios {
   with_topology(ring, () => {
-    printed = run_command("run net --hold-down 8").stdout
-    expect printed.contains("tick 13  flap  b to a: restored") and not printed.contains(" > ")
+    output = run_command("run net --hold-down 8").stdout
+    expect output.contains("tick 13  flap  b to a: restored") and not output.contains(" > ")
   })
-}
-
-// The cells of the last row that a command prints.
-fn last_row(command: Str) -> Text {
-  printed = run_command(command).stdout
-  (printed.lines().last() else panic("there's a summary")).words().list().join(" ")
 }
 
 test "the summary says what a short run couldn't measure" with scenarios {
   with_topology(ring, () => {
-    expect last_row("run net --ticks 0") == "0 0 0 0 0 never - - 0 -"
-    expect last_row("run net --ticks 1") == "0 0 0 0 0 never - - 0 1.125"
-    expect last_row("run net --ticks 7").starts_with("0 0 6 1 1 2 1.3+ 2+ 8 ")
+    expect row_of("run net --ticks 0").text() == "0 0 0 0 0 never - - 0 -"
+    expect row_of("run net --ticks 1").text() == "0 0 0 0 0 never - - 0 1.125"
+    expect row_of("run net --ticks 7").text().starts_with("0 0 6 1 1 2 1.3+ 2+ 8 ")
   })
 }
 
@@ -155,7 +159,8 @@ fn restless_grid() -> Text {
 
 test "on a restless mesh, the settings that settle least have the longest times" with scenarios {
   with_topology(restless_grid(), () => {
-    expected = """
+    command = "compare net --ticks 200 --margins 0,2,5,20 --hold-downs 0,10"
+    expect run_command(command) == printed("""
       margin  hold-down  flaps  loops  loop-ticks  converge  recover-mean  recover-max  unrouted  mean-ms
            0          0  15637     33          33         8        171.3+         192+         0   29.213
            0         10   6647      2           2         8        192.0+         192+       120   31.924
@@ -165,9 +170,7 @@ test "on a restless mesh, the settings that settle least have the longest times"
            5         10   4835      0           0         8         47.1+         192+         0   31.482
           20          0    366      0           0         8          2.1+            9         0   33.138
           20         10    347      0           0         8          2.1+            9         0   33.170
-      """
-    expect run_command("compare net --ticks 200 --margins 0,2,5,20 --hold-downs 0,10")
-      == CommandResult { stdout: "{expected}\n" }
+      """)
   })
 }
 
@@ -188,14 +191,12 @@ fn uneven_grid() -> Text {
 
 test "a longer hold-down that settles no sooner has no shorter recoveries" with scenarios {
   with_topology(uneven_grid(), () => {
-    expected = """
+    expect run_command("compare net --margins 0 --hold-downs 100,300,450") == printed("""
       margin  hold-down  flaps  loops  loop-ticks  converge  recover-mean  recover-max  unrouted  mean-ms
            0        100   9790      0           0       106        832.6+         987+         0   54.175
            0        300   4444      0           0       306        832.6+         987+         0   56.602
            0        450   3300      0           0       456        832.6+         987+         0   57.402
-      """
-    expect run_command("compare net --margins 0 --hold-downs 100,300,450")
-      == CommandResult { stdout: "{expected}\n" }
+      """)
   })
 }
 
@@ -212,7 +213,7 @@ const steps = """
 
 test "converge depends on the margin and the hold-down" with scenarios {
   with_topology(steps, () => {
-    expected = """
+    expect run_command("compare net --ticks 20 --margins 0,2 --hold-downs 0,5,30") == printed("""
       margin  hold-down  flaps  loops  loop-ticks  converge  recover-mean  recover-max  unrouted  mean-ms
            0          0      4      0           0         3             -            -         0    2.847
            0          5      4      0           0         7           4.0            4         0    2.949
@@ -220,15 +221,13 @@ test "converge depends on the margin and the hold-down" with scenarios {
            2          0      2      0           0         3             -            -         0    2.857
            2          5      2      0           0         3             -            -         0    2.857
            2         30      2      0           0         3             -            -         0    2.857
-      """
-    expect run_command("compare net --ticks 20 --margins 0,2 --hold-downs 0,5,30")
-      == CommandResult { stdout: "{expected}\n" }
+      """)
   })
 }
 
 test "a cold start that drags past the first measured tick counts from there" with scenarios {
   with_topology(steps, () => {
-    expected = """
+    expect run_command("run net --ticks 20 --margin 0 --hold-down 5") == printed("""
       tick 1  flap  d to a: better path: via a (10.000 ms) => via b (8.000 ms)
       tick 1  flap  a to d: better path: via d (10.000 ms) => via b (8.000 ms)
       tick 6  flap  d to a: better path: via b (8.000 ms) => via e (3.000 ms)
@@ -236,40 +235,37 @@ test "a cold start that drags past the first measured tick counts from there" wi
 
       margin  hold-down  flaps  loops  loop-ticks  converge  recover-mean  recover-max  unrouted  mean-ms
            0          5      4      0           0         7           4.0            4         0    2.949
-      """
-    expect run_command("run net --ticks 20 --margin 0 --hold-down 5")
-      == CommandResult { stdout: "{expected}\n" }
+      """)
   })
 }
 
 test "a run with no first measured tick is unprobed, even if the setting converges" with scenarios {
   with_topology(steps, () => {
-    expected = """
-      margin  hold-down  mean-flaps  mean-loops  probes  looped  dropped  worst-lost-%  worst-extra-ms   verdict
-           7          0         0.0         0.0       0       0        0             -               -  unprobed
-
-      no setting is within the limits
+    expect run_command("choose net --runs 1 --ticks 3 --margins 7") == printed(
       """
-    expect run_command("choose net --runs 1 --ticks 3 --margins 7")
-      == CommandResult { exit_code: 1, stdout: "{expected}\n" }
-    expect last_row("run net --ticks 3 --margin 7").starts_with("7 0 0 0 0 2 - - ")
+        margin  hold-down  mean-flaps  mean-loops  probes  looped  dropped  worst-lost-%  worst-extra-ms   verdict
+             7          0         0.0         0.0       0       0        0             -               -  unprobed
+
+        no setting is within the limits
+        """,
+      exit_code: 1,
+    )
+    expect row_of("run net --ticks 3 --margin 7").text().starts_with("7 0 0 0 0 2 - - ")
   })
 }
 
 test "a link that's down from the start doesn't change converge" with scenarios {
   with_topology("router a b\nlink a b base=1 down=0..4", () => {
-    expected = """
+    expect run_command("run net --ticks 10 --margin 0 --hold-down 0") == printed("""
       margin  hold-down  flaps  loops  loop-ticks  converge  recover-mean  recover-max  unrouted  mean-ms
            0          0      0      0           0         1           1.0            1         0    1.000
-      """
-    expect run_command("run net --ticks 10 --margin 0 --hold-down 0")
-      == CommandResult { stdout: "{expected}\n" }
+      """)
   })
 }
 
 test "a recovery that's cut short counts, and marks the times that it's in" with scenarios {
   with_topology("router a b\nlink a b base=1 down=3 down=16", () => {
-    expected = """
+    expect run_command("run net --ticks 20 --margin 0 --hold-down 4") == printed("""
       tick 3  flap  b to a: lost (link down): via a => no route
       tick 3  flap  a to b: lost (link down): via b => no route
       tick 7  flap  b to a: restored: no route => via a (1.000 ms)
@@ -279,13 +275,11 @@ test "a recovery that's cut short counts, and marks the times that it's in" with
 
       margin  hold-down  flaps  loops  loop-ticks  converge  recover-mean  recover-max  unrouted  mean-ms
            0          4      6      0           0         1          4.5+            5        16    1.000
-      """
-    expect run_command("run net --ticks 20 --margin 0 --hold-down 4")
-      == CommandResult { stdout: "{expected}\n" }
+      """)
 
     // One tick later it ties with the longest, and at the next it has ended.
-    expect last_row("run net --ticks 21 --hold-down 4") == "0 4 8 0 0 1 5.0+ 5+ 16 1.000"
-    expect last_row("run net --ticks 22 --hold-down 4") == "0 4 8 0 0 1 5.0 5 16 1.000"
+    expect row_of("run net --ticks 21 --hold-down 4").text() == "0 4 8 0 0 1 5.0+ 5+ 16 1.000"
+    expect row_of("run net --ticks 22 --hold-down 4").text() == "0 4 8 0 0 1 5.0 5 16 1.000"
   })
 }
 
@@ -297,7 +291,7 @@ test "a mean recovery of 29 ticks over 20 is rounded up" with scenarios {
     link a c base=1 down=3..7 down=10..12 down=17..18
     """
   with_topology(half, () => {
-    expect last_row("compare net --ticks 50 --margins 0 --hold-downs 0")
+    expect row_of("compare net --ticks 50 --margins 0 --hold-downs 0").text()
       == "0 0 35 3 3 1 1.5 4 25 1.062"
   })
 }
@@ -317,16 +311,15 @@ test "a mistake on a line is reported before a lack of links" with scenarios {
 
 test "a router with no links is fine in a file that has some" with scenarios {
   with_topology("router a b alone\nlink a b base=1", () => {
-    expect last_row("run net") == "0 0 0 0 0 1 - - 0 1.000"
+    expect row_of("run net").text() == "0 0 0 0 0 1 - - 0 1.000"
   })
 }
 
 test "each row of compare is what run gives for that setting" with scenarios {
   with_topology(valley, () => {
-    printed = run_command("compare net --seed 7 --ticks 60 --margins 0,1.5 --hold-downs 4,0").stdout
     settings = ["0 --hold-down 4", "0 --hold-down 0", "1.5 --hold-down 4", "1.5 --hold-down 0"]
-    expect printed.lines()[1..].map(row => row.words().list().join(" "))
-      == settings.map(setting => last_row("run net --seed 7 --ticks 60 --margin {setting}"))
+    expect rows_of("compare net --seed 7 --ticks 60 --margins 0,1.5 --hold-downs 4,0")
+      == settings.map(setting => row_of("run net --seed 7 --ticks 60 --margin {setting}"))
   })
 }
 
@@ -338,21 +331,19 @@ test "the examples in README.md print what it shows" with scenarios {
       tick 401  loop  to gateway: school > farm > school: lasted 1 tick from tick 401
       """)
 
-    expected = """
+    expect run_command("compare net --margins 0,2 --hold-downs 0,10") == printed("""
       margin  hold-down  flaps  loops  loop-ticks  converge  recover-mean  recover-max  unrouted  mean-ms
            0          0    832     52          61         3           1.6           13        48    8.730
            0         10    628     13          20         3          3.9+           54       744    8.515
            2          0    366      2           2         3           1.2            7        12    8.811
            2         10    350      0           0         3           2.0           15       110    8.772
-      """
-    expect run_command("compare net --margins 0,2 --hold-downs 0,10")
-      == CommandResult { stdout: "{expected}\n" }
+      """)
   })
 }
 
 test "choose finds the calmest setting that's within the limits" with scenarios {
   with_topology(valley, () => {
-    expected = """
+    expect run_command("choose net --margins 0,2,5,20 --hold-downs 0,10") == printed("""
       margin  hold-down  mean-flaps  mean-loops  probes  looped  dropped  worst-lost-%  worst-extra-ms  verdict
            0          0       758.3        35.0  299100    1717      670         1.846           0.025    lossy
            0         10       618.6        12.4  299100     887     6948         4.354           0.257    lossy
@@ -364,15 +355,14 @@ test "choose finds the calmest setting that's within the limits" with scenarios 
           20         10        32.6         0.0  299100       0      967         1.004           0.899    lossy
 
       use --margin 20 --hold-down 0 (worst run: --seed 8)
-      """
-    expect run_command("choose net --margins 0,2,5,20 --hold-downs 0,10")
-      == CommandResult { stdout: "{expected}\n" }
+      """)
   })
 }
 
 test "choose can probe one destination, and still counts the whole mesh's flaps" with scenarios {
   with_topology(valley, () => {
-    expected = """
+    command = "choose net --margins 0,2,5,20 --hold-downs 0,10 --to gateway"
+    expect run_command(command) == printed("""
       margin  hold-down  mean-flaps  mean-loops  probes  looped  dropped  worst-lost-%  worst-extra-ms     verdict
            0          0       758.3        35.0   49850    1717      670         9.228           0.156       lossy
            0         10       618.6        12.4   49850     887     6538        21.766           1.340  lossy,slow
@@ -384,25 +374,25 @@ test "choose can probe one destination, and still counts the whole mesh's flaps"
           20         10        32.6         0.0   49850       0      527         1.405           2.598  lossy,slow
 
       use --margin 5 --hold-down 0 (worst run: --seed 1)
-      """
-    expect run_command("choose net --margins 0,2,5,20 --hold-downs 0,10 --to gateway")
-      == CommandResult { stdout: "{expected}\n" }
+      """)
   })
 }
 
 test "choose exits with 1 if no setting is within the limits" with scenarios {
   with_topology(valley, () => {
-    expected = """
-      margin  hold-down  mean-flaps  mean-loops  probes  looped  dropped  worst-lost-%  worst-extra-ms     verdict
-           0          0       380.5        17.8   59640     331      156         1.811           0.026       lossy
-           1          0       244.0         6.5   59640     142      116         0.846           0.051  lossy,slow
-           2          0       202.0         3.5   59640      62       83         0.604           0.100  lossy,slow
-           5          0       118.8         1.5   59640      30       38         0.242           0.236  lossy,slow
-
-      no setting is within the limits
+    command = "choose net --seed 7 --runs 4 --ticks 500 --max-lost 0.1 --max-extra 0.05"
+    expect run_command(command) == printed(
       """
-    expect run_command("choose net --seed 7 --runs 4 --ticks 500 --max-lost 0.1 --max-extra 0.05")
-      == CommandResult { exit_code: 1, stdout: "{expected}\n" }
+        margin  hold-down  mean-flaps  mean-loops  probes  looped  dropped  worst-lost-%  worst-extra-ms     verdict
+             0          0       380.5        17.8   59640     331      156         1.811           0.026       lossy
+             1          0       244.0         6.5   59640     142      116         0.846           0.051  lossy,slow
+             2          0       202.0         3.5   59640      62       83         0.604           0.100  lossy,slow
+             5          0       118.8         1.5   59640      30       38         0.242           0.236  lossy,slow
+
+        no setting is within the limits
+        """,
+      exit_code: 1,
+    )
   })
 }
 
@@ -417,7 +407,8 @@ test "probes meet loops and dead ends, but aren't sent across a partition" with 
     link d e base=1 down=20..22
     """
   with_topology(tailed_ring, () => {
-    expected = """
+    runs = "--runs 2 --ticks 40 --margins 0,30 --hold-downs 0,3"
+    expect run_command("choose net {runs} --to a --max-lost 100 --max-extra 2") == printed("""
       margin  hold-down  mean-flaps  mean-loops  probes  looped  dropped  worst-lost-%  worst-extra-ms  verdict
            0          0        41.0         2.0     282       8       10         8.334           0.432   chosen
            0          3        48.0         0.0     282       0       46        18.182           0.526       ok
@@ -425,16 +416,14 @@ test "probes meet loops and dead ends, but aren't sent across a partition" with 
           30          3        24.0         0.0     282       0       14        11.112           7.247     slow
 
       use --margin 0 --hold-down 0 (worst run: --seed 1)
-      """
-    runs = "--runs 2 --ticks 40 --margins 0,30 --hold-downs 0,3"
-    expect run_command("choose net {runs} --to a --max-lost 100 --max-extra 2")
-      == CommandResult { stdout: "{expected}\n" }
+      """)
   })
 }
 
 test "of equally calm settings, the earliest that loses least is chosen" with scenarios {
   with_topology("router a b\nlink a b base=1 down=4..5", () => {
-    expected = """
+    runs = "--runs 3 --ticks 13 --margins 2,0 --hold-downs 5,3,0"
+    expect run_command("choose net {runs} --max-lost 10") == printed("""
       margin  hold-down  mean-flaps  mean-loops  probes  looped  dropped  worst-lost-%  worst-extra-ms  verdict
            2          5         4.0         0.0      60       0       18        30.000           0.000    lossy
            2          3         4.0         0.0      60       0        6        10.000           0.000       ok
@@ -444,16 +433,14 @@ test "of equally calm settings, the earliest that loses least is chosen" with sc
            0          0         4.0         0.0      60       0        0         0.000           0.000       ok
 
       use --margin 2 --hold-down 0 (worst run: --seed 1)
-      """
-    runs = "--runs 3 --ticks 13 --margins 2,0 --hold-downs 5,3,0"
-    expect run_command("choose net {runs} --max-lost 10")
-      == CommandResult { stdout: "{expected}\n" }
+      """)
   })
 }
 
 test "a setting that never converges is probed, and the largest seed can be run" with scenarios {
   with_topology(steps, () => {
-    expected = """
+    runs = "--seed 18446744073709551615 --runs 1 --ticks 20 --margins 0,2,7 --hold-downs 0,30"
+    expect run_command("choose net {runs} --to d --max-lost 0 --max-extra 1.75") == printed("""
       margin  hold-down  mean-flaps  mean-loops  probes  looped  dropped  worst-lost-%  worst-extra-ms  verdict
            0          0         4.0         0.0      68       0        0         0.000           0.000       ok
            0         30         2.0         0.0      68       0        0         0.000           1.250       ok
@@ -463,10 +450,7 @@ test "a setting that never converges is probed, and the largest seed can be run"
            7         30         0.0         0.0      68       0        0         0.000           1.750       ok
 
       use --margin 7 --hold-down 0 (worst run: --seed 18446744073709551615)
-      """
-    runs = "--seed 18446744073709551615 --runs 1 --ticks 20 --margins 0,2,7 --hold-downs 0,30"
-    expect run_command("choose net {runs} --to d --max-lost 0 --max-extra 1.75")
-      == CommandResult { stdout: "{expected}\n" }
+      """)
   })
 }
 
@@ -532,30 +516,29 @@ test "choose refuses a value that's out of range, or has too many places" with s
   })
 }
 
-// The cells of the first row that `choose` prints.
-fn first_row(options: Str) -> List<Text> {
-  run_command("choose net {options}").stdout.lines()[1].words().map(cell => "{cell}")
-}
-
 test "a mean of flaps or loops that ends in an exact half is rounded up" with scenarios {
   with_topology(valley, () => {
-    runs = [1, 2, 3, 4].map(seed => last_row("run net --ticks 90 --seed {seed}"))
-    expect runs.map(row => row.words().list()[2..4].join(" ")) == ["98 7", "72 1", "61 2", "74 5"]
-    expect first_row("--ticks 90 --runs 4 --margins 0")[2..4] == ["76.3", "3.8"]
+    runs = [1, 2, 3, 4].map(seed => row_of("run net --ticks 90 --seed {seed}"))
+    expect runs.map(row => row.cell("flaps")) == ["98", "72", "61", "74"]
+    expect runs.map(row => row.cell("loops")) == ["7", "1", "2", "5"]
+
+    means = row_of("choose net --ticks 90 --runs 4 --margins 0")
+    expect means.cell("mean-flaps") == "76.3" and means.cell("mean-loops") == "3.8"
   })
 }
 
 test "a destination with no links is unprobed, and any router can be named" with scenarios {
   with_topology("router a -b alone\nlink a -b base=1", () => {
-    expect first_row("--ticks 5 --to alone").join(" ") == "0 0 0.0 0.0 0 0 0 - - unprobed"
-    expect first_row("--ticks 5 --to -b").join(" ") == "0 0 0.0 0.0 40 0 0 0.000 0.000 chosen"
+    expect rows_of("choose net --ticks 5 --to alone")[0].text() == "0 0 0.0 0.0 0 0 0 - - unprobed"
+    expect rows_of("choose net --ticks 5 --to -b")[0].text()
+      == "0 0 0.0 0.0 40 0 0 0.000 0.000 chosen"
   })
 }
 
 // The still mesh converges at tick 2. Here a comes within reach at tick 4, and c hears of it at 5.
 test "a probe is dropped by a sender that hasn't learned its route yet" with scenarios {
   with_topology("router a b c\nlink a b base=1 down=0..3\nlink b c base=1", () => {
-    expect first_row("--ticks 6 --runs 1 --to a").join(" ")
+    expect rows_of("choose net --ticks 6 --runs 1 --to a")[0].text()
       == "0 0 0.0 0.0 4 0 1 50.000 0.000 lossy"
   })
 }
@@ -573,16 +556,14 @@ test "choose sees the harm that a setting does during its own cold start" with s
     link s d base=1 down=10 down=100
     """
   with_topology(stub, () => {
-    expected = """
+    expect run_command("choose net --margins 0 --hold-downs 0,10,400 --to d") == printed("""
       margin  hold-down  mean-flaps  mean-loops  probes  looped  dropped  worst-lost-%  worst-extra-ms  verdict
            0          0        46.0         2.0   49780       0        0         0.000           0.000   chosen
            0         10        46.0         0.0   49780       0      180         1.811           0.005    lossy
            0        400        26.0         0.0   49780       0     3980        40.041           0.261    lossy
 
       use --margin 0 --hold-down 0 (worst run: --seed 1)
-      """
-    expect run_command("choose net --margins 0 --hold-downs 0,10,400 --to d")
-      == CommandResult { stdout: "{expected}\n" }
+      """)
   })
 }
 
@@ -595,29 +576,28 @@ test "a setting is lossy if one router loses too much, however well the rest do"
     link r0 r1 base=1
     """
   with_topology(hub, () => {
-    expected = """
-      margin  hold-down  mean-flaps  mean-loops  probes  looped  dropped  worst-lost-%  worst-extra-ms  verdict
-           0        100        44.0         0.0   11976       0      100        10.021           0.000    lossy
-
-      no setting is within the limits
+    expect run_command("choose net --runs 1 --margins 0 --hold-downs 100 --to gw") == printed(
       """
-    expect run_command("choose net --runs 1 --margins 0 --hold-downs 100 --to gw")
-      == CommandResult { exit_code: 1, stdout: "{expected}\n" }
+        margin  hold-down  mean-flaps  mean-loops  probes  looped  dropped  worst-lost-%  worst-extra-ms  verdict
+             0        100        44.0         0.0   11976       0      100        10.021           0.000    lossy
+
+        no setting is within the limits
+        """,
+      exit_code: 1,
+    )
   })
 }
 
 // The hut sends only 50 probes in a run, so its share can be the highest with few of them lost.
 test "the worst run is the one in which a sender lost the highest share" with scenarios {
   with_topology("{valley}router hut\nlink farm hut base=1 down=0..149", () => {
-    expected = """
+    runs = "--seed 1 --runs 3 --ticks 200 --margins 0"
+    expect run_command("choose net {runs} --to gateway --max-lost 20") == printed("""
       margin  hold-down  mean-flaps  mean-loops  probes  looped  dropped  worst-lost-%  worst-extra-ms  verdict
            0          0       157.0         5.3    3105     113        8        18.000           0.144   chosen
 
       use --margin 0 --hold-down 0 (worst run: --seed 2)
-      """
-    runs = "--seed 1 --runs 3 --ticks 200 --margins 0"
-    expect run_command("choose net {runs} --to gateway --max-lost 20")
-      == CommandResult { stdout: "{expected}\n" }
+      """)
   })
 }
 
@@ -629,7 +609,7 @@ test "a failover is one flap, with the cause of the loss, and starts a hold-down
     link a c base=2
     """
   with_topology(triangle, () => {
-    expected = """
+    expect run_command("run net --ticks 30 --margin 0 --hold-down 5 --failover") == printed("""
       tick 20  flap  b to a: lost (link down): via a => via c (4.000 ms)
       tick 20  flap  a to b: lost (link down): via b => via c (4.000 ms)
       tick 25  flap  b to a: better path: via c (4.000 ms) => via a (1.000 ms)
@@ -637,9 +617,7 @@ test "a failover is one flap, with the cause of the loss, and starts a hold-down
 
       margin  hold-down  flaps  loops  loop-ticks  converge  recover-mean  recover-max  unrouted  mean-ms
            0          5      4      0           0         1           2.5            4         0    1.833
-      """
-    expect run_command("run net --ticks 30 --margin 0 --hold-down 5 --failover")
-      == CommandResult { stdout: "{expected}\n" }
+      """)
   })
 }
 
@@ -655,15 +633,13 @@ test "a failover takes the first of the cheapest paths, whatever the margin" wit
     link d e base=2
     """
   with_topology(tie, () => {
-    expected = """
+    expect run_command("run net --ticks 30 --margin 50 --hold-down 5 --failover") == printed("""
       tick 20  flap  e to a: lost (link down): via a => via b (4.000 ms)
       tick 20  flap  a to e: lost (link down): via e => via c (4.000 ms)
 
       margin  hold-down  flaps  loops  loop-ticks  converge  recover-mean  recover-max  unrouted  mean-ms
           50          5      2      0           0         2           1.0            1         0    2.687
-      """
-    expect run_command("run net --ticks 30 --margin 50 --hold-down 5 --failover")
-      == CommandResult { stdout: "{expected}\n" }
+      """)
   })
 }
 
@@ -676,7 +652,7 @@ const spur = """
 
 test "a route with no path to fail over to goes empty and waits" with scenarios {
   with_topology(spur, () => {
-    expected = """
+    expect run_command("run net --ticks 32 --margin 0 --hold-down 4 --failover") == printed("""
       tick 1  flap  c to a: better path: via a (9.000 ms) => via b (2.000 ms)
       tick 1  flap  a to c: better path: via c (9.000 ms) => via b (2.000 ms)
       tick 20  flap  b to a: lost (link down): via a => no route
@@ -690,9 +666,7 @@ test "a route with no path to fail over to goes empty and waits" with scenarios 
 
       margin  hold-down  flaps  loops  loop-ticks  converge  recover-mean  recover-max  unrouted  mean-ms
            0          4     10      0           0         2           5.3            6         4    1.904
-      """
-    expect run_command("run net --ticks 32 --margin 0 --hold-down 4 --failover")
-      == CommandResult { stdout: "{expected}\n" }
+      """)
   })
 }
 
@@ -704,7 +678,7 @@ test "a failover to a stale offer makes a loop, which is reported" with scenario
     link b c base=1
     """
   with_topology(stale, () => {
-    expected = """
+    expect run_command("run net --ticks 30 --margin 0 --hold-down 5 --failover") == printed("""
       tick 20  flap  b to gate: lost (link down): via gate => via c (2.000 ms)
       tick 20  flap  c to gate: lost (link down): via gate => via b (2.000 ms)
       tick 20  flap  gate to b: lost (link down): via b => no route
@@ -715,9 +689,7 @@ test "a failover to a stale offer makes a loop, which is reported" with scenario
 
       margin  hold-down  flaps  loops  loop-ticks  converge  recover-mean  recover-max  unrouted  mean-ms
            0          5      6      1           1         1           1.3            2        38    1.014
-      """
-    expect run_command("run net --ticks 30 --margin 0 --hold-down 5 --failover")
-      == CommandResult { stdout: "{expected}\n" }
+      """)
   })
 }
 
@@ -745,8 +717,8 @@ test "a router with no links can change the flaps and drops, as README.md warns"
   (spare, flaps, unrouted) = each(("", "22", "10"), ("router spare", "20", "0"))
   with_topology("{leafy}\n{spare}", () => {
     command = "run net --hold-down 10 --failover"
-    cells = last_row(command).words().map(cell => "{cell}")
-    expect cells[2] == flaps and cells[8] == unrouted
+    row = row_of(command)
+    expect row.cell("flaps") == flaps and row.cell("unrouted") == unrouted
     expect run_command(command).stdout.contains("tick 24  flap  leaf to gw: lost (too many hops)")
       == spare.is_empty()
   })
@@ -754,15 +726,14 @@ test "a router with no links can change the flaps and drops, as README.md warns"
 
 test "compare fails over with every setting" with scenarios {
   with_topology(spur, () => {
-    expected = """
+    command = "compare net --ticks 40 --margins 0,10 --hold-downs 0,4 --failover"
+    expect run_command(command) == printed("""
       margin  hold-down  flaps  loops  loop-ticks  converge  recover-mean  recover-max  unrouted  mean-ms
            0          0     10      0           0         2           2.3            3         1    1.490
            0          4     10      0           0         2           5.3            6         4    1.788
           10          0      2      0           0         1           1.0            1         0    5.167
           10          4      2      0           0         1           1.0            1         0    5.167
-      """
-    expect run_command("compare net --ticks 40 --margins 0,10 --hold-downs 0,4 --failover")
-      == CommandResult { stdout: "{expected}\n" }
+      """)
   })
 }
 
@@ -775,40 +746,35 @@ const flaky = """
 
 test "choose fails over, and gives the flag in its last line" with scenarios {
   with_topology(flaky, () => {
-    expected = """
+    command = "choose net --runs 2 --ticks 40 --margins 0 --hold-downs 0,10 --failover"
+    expect run_command(command) == printed("""
       margin  hold-down  mean-flaps  mean-loops  probes  looped  dropped  worst-lost-%  worst-extra-ms  verdict
            0          0        16.0         0.0     468       0        0         0.000           0.000       ok
            0         10         4.0         0.0     468       0        0         0.000           0.154   chosen
 
       use --margin 0 --hold-down 10 --failover (worst run: --seed 1)
-      """
-    expect run_command("choose net --runs 2 --ticks 40 --margins 0 --hold-downs 0,10 --failover")
-      == CommandResult { stdout: "{expected}\n" }
+      """)
   })
 }
 
 test "without the flag, choose counts the drops of a hold-down" with scenarios {
   with_topology(flaky, () => {
-    expected = """
+    runs = "--runs 2 --ticks 40 --margins 0 --hold-downs 0,10"
+    expect run_command("choose net {runs} --max-lost 12.821") == printed("""
       margin  hold-down  mean-flaps  mean-loops  probes  looped  dropped  worst-lost-%  worst-extra-ms  verdict
            0          0        16.0         0.0     468       0        0         0.000           0.000       ok
            0         10         4.0         0.0     468       0       40        12.821           0.000   chosen
 
       use --margin 0 --hold-down 10 (worst run: --seed 1)
-      """
-    runs = "--runs 2 --ticks 40 --margins 0 --hold-downs 0,10"
-    expect run_command("choose net {runs} --max-lost 12.821")
-      == CommandResult { stdout: "{expected}\n" }
+      """)
 
-    stricter = """
+    expect run_command("choose net {runs} --max-lost {each("10", "12.82")}") == printed("""
       margin  hold-down  mean-flaps  mean-loops  probes  looped  dropped  worst-lost-%  worst-extra-ms  verdict
            0          0        16.0         0.0     468       0        0         0.000           0.000   chosen
            0         10         4.0         0.0     468       0       40        12.821           0.000    lossy
 
       use --margin 0 --hold-down 0 (worst run: --seed 1)
-      """
-    expect run_command("choose net {runs} --max-lost {each("10", "12.82")}")
-      == CommandResult { stdout: "{stricter}\n" }
+      """)
   })
 }
 
@@ -822,11 +788,13 @@ test "choose gives the flag even if it chose no hold-down" with scenarios {
 test "with failover, run, compare and choose count the same flaps and loops" with scenarios {
   with_topology(valley, () => {
     common = "--seed 7 --ticks 450 --failover"
-    row = last_row("run net {common} --hold-down 3")
-    expect row != last_row("run net --seed 7 --ticks 450 --hold-down 3")
-    expect row == last_row("compare net {common} --margins 0 --hold-downs 3")
-    expect first_row("{common} --margins 0 --hold-downs 3 --runs 1")[2..4]
-      == row.words().list()[2..4].map(count => "{count}.0")
+    row = row_of("run net {common} --hold-down 3")
+    expect row != row_of("run net --seed 7 --ticks 450 --hold-down 3")
+    expect row == row_of("compare net {common} --margins 0 --hold-downs 3")
+
+    means = row_of("choose net {common} --margins 0 --hold-downs 3 --runs 1")
+    expect means.cell("mean-flaps") == "{row.cell("flaps")}.0"
+    expect means.cell("mean-loops") == "{row.cell("loops")}.0"
   })
 }
 
