@@ -1,8 +1,7 @@
 // These tests run the real main on a simulated machine.
 import server/scenarios { CommandResult, run_command, start_command }
+import ./samples { flaky, ring, spur, steps, valley }
 import ./tables { Row }
-
-const valley: Str = embed "../examples/valley.mesh"
 
 // Runs a test's commands on a machine that has this topology in the file `net`.
 fn with_topology(text: Str, scene: fn()) {
@@ -30,15 +29,6 @@ test "latencies prints a row for each tick" with scenarios {
       == printed("tick\ta--b\tc--b\n0\t1.500\t20.000\n1\t1.500\tdown\n2\t1.500\t20.000")
   })
 }
-
-// When the link to `a` goes down, the other three chase each other's old routes.
-const ring = """
-  router a b c d
-  link a b base=1 down=5..9
-  link b c base=1
-  link c d base=1
-  link d b base=1.5
-  """
 
 test "run reports each flap and each loop" with scenarios {
   with_topology(ring, () => {
@@ -141,16 +131,15 @@ test "the summary says what a short run couldn't measure" with scenarios {
   })
 }
 
-fn restless_grid() -> Text {
-  names = "abcde".char_list().flat_map(row => List.filled_by(5, column => "{row}{column}"))
+// A square of routers, row by row. Each is linked to the next in its row and the next in its
+// column, with the options that `across` and `down` give for its position.
+fn grid(names: [Text], across: fn(Int) -> Text, down: fn(Int) -> Text) -> Text {
+  side = names.size.isqrt()
   var text = "router {names.join(" ")}\n"
   for index, name in names {
-    if index < 20 {
-      text.add("link {name} {names[index + 5]} base=10 drift=8 period=10\n")
-    }
-
-    if index % 5 < 4 {
-      text.add("link {name} {names[index + 1]} base=10 drift=8 period=10\n")
+    if (index + 1) % side > 0 { text.add("link {name} {names[index + 1]} {across(index)}\n") }
+    if index + side < names.size {
+      text.add("link {name} {names[index + side]} {down(index)}\n")
     }
   }
 
@@ -158,7 +147,9 @@ fn restless_grid() -> Text {
 }
 
 test "on a restless mesh, the settings that settle least have the longest times" with scenarios {
-  with_topology(restless_grid(), () => {
+  names = "abcde".char_list().flat_map(row => List.filled_by(5, column => "{row}{column}"))
+  restless = "base=10 drift=8 period=10"
+  with_topology(grid(names, _ => restless, _ => restless), () => {
     command = "compare net --ticks 200 --margins 0,2,5,20 --hold-downs 0,10"
     expect run_command(command) == printed("""
       margin  hold-down  flaps  loops  loop-ticks  converge  recover-mean  recover-max  unrouted  mean-ms
@@ -174,23 +165,14 @@ test "on a restless mesh, the settings that settle least have the longest times"
   })
 }
 
-fn uneven_grid() -> Text {
-  var text = "router {List.filled_by(49, index => "r{index}").join(" ")}\n"
-  for index in 0..49 {
-    if index % 7 < 6 {
-      text.add("link r{index} r{index + 1} base={1 + index * 7 % 30} drift=8\n")
-    }
-
-    if index < 42 {
-      text.add("link r{index} r{index + 7} base={1 + index * 11 % 30} drift=8\n")
-    }
-  }
-
-  text
-}
-
 test "a longer hold-down that settles no sooner has no shorter recoveries" with scenarios {
-  with_topology(uneven_grid(), () => {
+  uneven = grid(
+    List.filled_by(49, index => "r{index}"),
+    index => "base={1 + index * 7 % 30} drift=8",
+    index => "base={1 + index * 11 % 30} drift=8",
+  )
+
+  with_topology(uneven, () => {
     expect run_command("compare net --margins 0 --hold-downs 100,300,450") == printed("""
       margin  hold-down  flaps  loops  loop-ticks  converge  recover-mean  recover-max  unrouted  mean-ms
            0        100   9790      0           0       106        832.6+         987+         0   54.175
@@ -199,17 +181,6 @@ test "a longer hold-down that settles no sooner has no shorter recoveries" with 
       """)
   })
 }
-
-// The router a finds a better path to d at tick 1, and a better one still at tick 2.
-const steps = """
-  router a b c e d
-  link a d base=10
-  link a b base=4
-  link b d base=4
-  link a c base=1
-  link c e base=1
-  link e d base=1
-  """
 
 test "converge depends on the margin and the hold-down" with scenarios {
   with_topology(steps, () => {
@@ -643,13 +614,6 @@ test "a failover takes the first of the cheapest paths, whatever the margin" wit
   })
 }
 
-const spur = """
-  router a b c
-  link a b base=1 down=20
-  link b c base=1
-  link a c base=9
-  """
-
 test "a route with no path to fail over to goes empty and waits" with scenarios {
   with_topology(spur, () => {
     expect run_command("run net --ticks 32 --margin 0 --hold-down 4 --failover") == printed("""
@@ -736,13 +700,6 @@ test "compare fails over with every setting" with scenarios {
       """)
   })
 }
-
-const flaky = """
-  router a b c
-  link a b base=1 down=20 down=22 down=24 down=26
-  link b c base=2
-  link a c base=2
-  """
 
 test "choose fails over, and gives the flag in its last line" with scenarios {
   with_topology(flaky, () => {

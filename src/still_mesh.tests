@@ -1,16 +1,7 @@
+import ./samples { steps }
 import ./topology
 
-// The router a finds a better path to d at tick 1, and has to wait to take the best.
-const steps = """
-  router a b c e d
-  link a d base=10
-  link a b base=4
-  link b d base=4
-  link a c base=1
-  link c e base=1
-  link e d base=1
-  """
-
+// In this mesh, the router a has to wait out a hold-down to take its best path.
 test "a hold-down of any length is waited out at once, and has to end within the run" {
   hold_down: Tick = each(1, 5, mesh.max_ticks - 3)
   policy = Policy { margin: 0, hold_down }

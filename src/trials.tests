@@ -1,6 +1,6 @@
+import ./samples { valley }
 import ./topology
 
-const valley: Str = embed "../examples/valley.mesh"
 const plain = Policy { margin: 0, hold_down: 0 }
 
 // Each run is a list of its senders.
