@@ -165,6 +165,24 @@ test "a probe is dropped by a sender that hasn't learned its route yet" with sce
   })
 }
 
+test "a setting that loses exactly the limit can be chosen" with scenarios {
+  late = """
+    router gw a b c
+    link gw a base=1 down=0..4
+    link a b base=1
+    link b c base=1
+    """
+  with_topology(late, () => {
+    command = "choose net --runs 2 --ticks 10 --margins 0 --to gw --max-lost 40"
+    expect run_command(command) == printed("""
+      margin  hold-down  mean-flaps  mean-loops  probes  looped  dropped  worst-lost-%  worst-extra-ms  verdict
+           0          0         0.0         0.0      30       0        6        40.000           0.000   chosen
+
+      use --margin 0 --hold-down 0 (worst run: --seed 1)
+      """)
+  })
+}
+
 test "a setting that never converges is probed, and the largest seed can be run" with scenarios {
   with_topology(steps, () => {
     runs = "--seed 18446744073709551615 --runs 1 --ticks 20 --margins 0,2,7 --hold-downs 0,30"

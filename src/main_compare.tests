@@ -47,6 +47,33 @@ test "converge depends on the margin and the hold-down" with scenarios {
   })
 }
 
+// The way through b beats the direct link by exactly 0.75 ms.
+const edge = """
+  router a b c
+  link a c base=5
+  link a b base=2
+  link b c base=2.25
+  """
+
+test "compare tells apart margins that differ by a microsecond" with scenarios {
+  with_topology(edge, () => {
+    expect run_command("compare net --ticks 10 --margins 0.749,0.750") == printed("""
+      margin  hold-down  flaps  loops  loop-ticks  converge  recover-mean  recover-max  unrouted  mean-ms
+       0.749          0      2      0           0         2             -            -         0    2.858
+        0.75          0      0      0           0         1             -            -         0    3.083
+      """)
+  })
+}
+
+test "compare prints a row even for a run of no ticks" with scenarios {
+  with_topology(edge, () => {
+    expect run_command("compare net --ticks 0 --margins 0.5") == printed("""
+      margin  hold-down  flaps  loops  loop-ticks  converge  recover-mean  recover-max  unrouted  mean-ms
+         0.5          0      0      0           0     never             -            -         0        -
+      """)
+  })
+}
+
 test "a mean recovery of 29 ticks over 20 is rounded up" with scenarios {
   half = """
     router a b c

@@ -10,6 +10,12 @@ test "a file that's missing or wrong is refused" with scenarios {
   })
 }
 
+test "a second link between two routers is refused, and a blank line is counted" with scenarios {
+  with_topology("router a b\r\n\r\nlink a b base=1\r\nlink b a base=2\r\n", () => {
+    expect run_command("run net") == refused("net:4: b and a already have a link")
+  })
+}
+
 test "a file with no links is refused" with scenarios {
   with_topology(each("", "# links to follow\n", "router a", "router a b\n"), () => {
     command = each("run net", "compare net", "choose net", "latencies net --ticks 2")

@@ -96,6 +96,48 @@ test "a loop is shown in the order of its hops, and lasts until it has too many"
   })
 }
 
+test "a long loop is counted in full, or as far as the run goes" with scenarios {
+  triangle = """
+    router gw b c d x y z
+    link gw b base=1 down=6..99
+    link b c base=1
+    link c d base=1
+    link d b base=4
+    """
+  with_topology(triangle, () => {
+    expect run_command("run net --ticks 14") == printed("""
+      tick 1  flap  d to b: better path: via b (4.000 ms) => via c (2.000 ms)
+      tick 1  flap  b to d: better path: via d (4.000 ms) => via c (2.000 ms)
+      tick 2  flap  d to gw: better path: via b (5.000 ms) => via c (3.000 ms)
+      tick 6  flap  b to gw: lost (link down): via gw => via d (7.000 ms)
+      tick 6  flap  gw to b: lost (link down): via b => no route
+      tick 6  flap  gw to c: lost (link down): via b => no route
+      tick 6  flap  gw to d: lost (link down): via b => no route
+      tick 8  loop  to gw: b > d > c > b: lasted 3 ticks from tick 6
+      tick 9  flap  b to gw: lost (too many hops): via d => no route
+      tick 10  flap  c to gw: lost (withdrawn): via b => no route
+      tick 11  flap  d to gw: lost (withdrawn): via c => no route
+
+      margin  hold-down  flaps  loops  loop-ticks  converge  recover-mean  recover-max  unrouted  mean-ms
+           0          0     10      1           3         3           2.3            6        36    2.047
+      """)
+
+    expect run_command("run net --ticks 8") == printed("""
+      tick 1  flap  d to b: better path: via b (4.000 ms) => via c (2.000 ms)
+      tick 1  flap  b to d: better path: via d (4.000 ms) => via c (2.000 ms)
+      tick 2  flap  d to gw: better path: via b (5.000 ms) => via c (3.000 ms)
+      tick 6  flap  b to gw: lost (link down): via gw => via d (7.000 ms)
+      tick 6  flap  gw to b: lost (link down): via b => no route
+      tick 6  flap  gw to c: lost (link down): via b => no route
+      tick 6  flap  gw to d: lost (link down): via b => no route
+      tick 7  loop  to gw: b > d > c > b: lasted 2 ticks from tick 6, still open when the run ended
+
+      margin  hold-down  flaps  loops  loop-ticks  converge  recover-mean  recover-max  unrouted  mean-ms
+           0          0      7      1           2         3          1.3+           2+         6    1.907
+      """)
+  })
+}
+
 test "a router with no links can change the flaps and drops, as README.md warns" with scenarios {
   leafy = """
     router gw a leaf b c
@@ -266,5 +308,35 @@ test "a route that's already in hold-down doesn't fail over" with scenarios {
       tick 2  flap  c to a: lost (link down): via b => no route
       tick 6  flap  c to a: restored: no route => via b (2.000 ms)
       """
+  })
+}
+
+test "a second loss doesn't fail over in the first's hold-down" with scenarios {
+  twice = """
+    router a b c d
+    link a d base=1 down=20..99
+    link a b base=1 down=22..99
+    link b d base=1
+    link a c base=2
+    link c d base=2
+    """
+  with_topology(twice, () => {
+    expect run_command("run net --ticks 36 --hold-down 10 --failover --failover") == printed("""
+      tick 20  flap  d to a: lost (link down): via a => via b (2.000 ms)
+      tick 20  flap  a to d: lost (link down): via d => via b (2.000 ms)
+      tick 22  flap  b to a: lost (link down): via a => no route
+      tick 22  flap  a to b: lost (link down): via b => no route
+      tick 22  flap  b to c: lost (link down): via a => via d (3.000 ms)
+      tick 22  flap  a to d: lost (link down): via b => no route
+      tick 23  flap  d to a: lost (withdrawn): via b => no route
+      tick 23  flap  c to b: lost (withdrawn): via a => via d (3.000 ms)
+      tick 32  flap  a to b: restored: no route => via c (5.000 ms)
+      tick 32  flap  a to d: restored: no route => via c (4.000 ms)
+      tick 33  flap  d to a: restored: no route => via c (4.000 ms)
+      tick 34  flap  b to a: restored: no route => via d (5.000 ms)
+
+      margin  hold-down  flaps  loops  loop-ticks  converge  recover-mean  recover-max  unrouted  mean-ms
+           0         10     12      0           0         2           6.3           13        42    1.861
+      """)
   })
 }
