@@ -1,5 +1,6 @@
-// Builds meshes of eight routers from the small values that a test draws.
-import ./mesh { Mesh }
+// Builds meshes of eight routers, and settings for them, from the small values that a test draws.
+import ./mesh { Mesh, Millis }
+import ./routing { Margin }
 import ./topology
 
 // With fewer routers, the limit on hops would break nearly every loop after one tick.
@@ -45,4 +46,12 @@ pub fn stormy_mesh() -> Mesh {
     Wire { from: 1, to: 2, base: 0, drift: 0, outage: none },
     Wire { from: 2, to: 3, base: 0, drift: 0, outage: none },
   ])
+}
+
+// A margin in halves of a millisecond often ties with the gap between two paths.
+pub fn margin_of(halves: Small) -> Margin { Millis.units(halves * 500) }
+
+// The positions of the routers to probe, which are all of them unless one is given.
+pub fn destinations_of(only: Node?) -> List<Int> {
+  if only is some(node) { [node] } else { List.filled_by(names.size, index => index) }
 }

@@ -1,25 +1,31 @@
 // Compares whole runs, line by line, with the model in model.tests.
 import ./cycles
-import ./drawn { Node, Small, Wire, mesh_of, names, slow_starting_mesh, stormy_mesh }
+import ./drawn {
+  Node, Small, Wire, destinations_of, margin_of, mesh_of, slow_starting_mesh, stormy_mesh,
+}
 import ./drift { Drift }
 import ./model {
-  modeled, modeled_converge, modeled_first_measured, modeled_probes, shortest_costs, still_links,
+  Findings, modeled, modeled_converge, modeled_first_measured, shortest_costs, still_links,
 }
 import ./report
 import ./routing { Round }
+import ./tables
 import ./trials
 
-// The lines that `run` prints above its summary, the `converge` that it prints, and its figures.
-fn emulated(network: Mesh, run: Run) -> (List<Text>, Tick?, Summary) {
+// The lines and `converge` are as `run` prints them.
+fn emulated(network: Mesh, run: Run) -> Findings {
   var printed = ""
   report.events(network, run, piece => printed.add(piece))
   lines = printed.lines()
-  events = lines[..lines.find("") else 0].map(line => "{line}")
-  (events, converge_in(printed), emulate(network, run, _ => {}))
+  Findings {
+    lines: lines[..lines.find("") else 0].map(line => "{line}"),
+    converge: converge_in(printed),
+    summary: emulate(network, run, _ => {}),
+  }
 }
 
 fn converge_in(printed: Str) -> Tick? {
-  cell = (printed.lines().last() else panic("there's a summary")).words().list()[5]
+  cell = tables.only_row_in(printed).cell("converge")
   if cell == "never" { return none }
   Tick(cell.to_int() else panic("it's a tick"))
 }
@@ -35,12 +41,7 @@ test "the line of every flap and every loop, and the summary, match the model" (
   hold_down: Small,
 ) {
   network = mesh_of(wires)
-  policy = Policy {
-    margin: mesh.Millis.units(margin * 500),
-    hold_down,
-    failover: each(false, true),
-  }
-
+  policy = Policy { margin: margin_of(margin), hold_down, failover: each(false, true) }
   run = Run { seed, ticks: 35, policy }
   expect emulated(network, run) == modeled(network, run)
 }
@@ -51,27 +52,27 @@ test "with no hold-down, failover changes no line and no figure" (
   margin: Small,
 ) {
   network = mesh_of(wires)
-  policy = Policy { margin: mesh.Millis.units(margin * 500), hold_down: 0 }
+  policy = Policy { margin: margin_of(margin), hold_down: 0 }
   expect emulated(network, Run { seed, ticks: 35, policy: Policy { ..policy, failover: true } })
     == emulated(network, Run { seed, ticks: 35, policy })
 }
 
 test "a long, stormy run matches the model, and does have long loops and every cause" {
   run = Run { seed: 1, ticks: 1000, policy: Policy { margin: 0, hold_down: each(0, 1) } }
-  (lines, converge, summary) = emulated(stormy_mesh(), run)
-  expect (lines, converge, summary) == modeled(stormy_mesh(), run)
-  expect summary.loop_ticks > summary.loops
+  found = emulated(stormy_mesh(), run)
+  expect found == modeled(stormy_mesh(), run)
+  expect found.summary.loop_ticks > found.summary.loops
   for cause in ["better path", "link down", "withdrawn", "poisoned", "too many hops", "restored"] {
-    expect lines.any(line => line.contains(cause))
+    expect found.lines.any(line => line.contains(cause))
   }
 }
 
 test "a stormy run with failover matches the model, and does fail over for every cause" {
   run = Run { seed: 1, ticks: 1000, policy: Policy { margin: 0, hold_down: 1, failover: true } }
-  (lines, converge, summary) = emulated(stormy_mesh(), run)
-  expect (lines, converge, summary) == modeled(stormy_mesh(), run)
+  found = emulated(stormy_mesh(), run)
+  expect found == modeled(stormy_mesh(), run)
   for cause in ["link down", "withdrawn", "poisoned", "too many hops"] {
-    expect lines.any(line => line.contains(cause) and line.contains("=> via"))
+    expect found.lines.any(line => line.contains(cause) and line.contains("=> via"))
   }
 }
 
@@ -111,7 +112,7 @@ test "the seed, the drift, the outages and failover don't change converge" (
   margin: Small,
   hold_down: Small,
 ) {
-  policy = Policy { margin: mesh.Millis.units(margin * 500), hold_down }
+  policy = Policy { margin: margin_of(margin), hold_down }
   steady = wires.map(wire => Wire { ..wire, drift: 0, outage: none })
   first = printed_converge(mesh_of(wires), Run { seed: seeds.0, ticks: 35, policy })
   second = printed_converge(mesh_of(steady), Run { seed: seeds.1, ticks: 35, policy })
@@ -149,7 +150,7 @@ test "no setting is spared any probes: all are sent the same number" (
   hold_down: Small,
 ) {
   network = slow_starting_mesh(wires)
-  policy = Policy { margin: mesh.Millis.units(margin * 500), hold_down: 10 * hold_down }
+  policy = Policy { margin: margin_of(margin), hold_down: 10 * hold_down }
   ticks: Tick = each(4, 35)
   sent = [policy, Policy { margin: 0, hold_down: 0 }].map(tried => {
     summary = emulate(network, Run { seed, ticks, policy: tried }, _ => {}, network.routers.ids())
@@ -192,26 +193,19 @@ test "probes match the model, and change nothing else" (
   only: Node?,
 ) {
   network = mesh_of(wires)
-  run = Run {
-    seed,
-    ticks: 35,
-    policy: Policy {
-      margin: mesh.Millis.units(margin * 500),
-      hold_down,
-      failover: each(false, true),
-    },
-  }
-
-  probed = List.filled_by(names.size, index => index).filter(index => index == (only else index))
+  policy = Policy { margin: margin_of(margin), hold_down, failover: each(false, true) }
+  run = Run { seed, ticks: 35, policy }
+  probed = destinations_of(only)
+  senders = modeled(network, run, probed).summary.senders
   expect emulate(network, run, _ => {}, probed.map(index => network.routers.id_at(index)))
-    == Summary { ..emulate(network, run, _ => {}), senders: modeled_probes(network, run, probed) }
+    == Summary { ..emulate(network, run, _ => {}), senders }
 }
 
 test "a stormy run's probes match the model, and do meet every fate and a partition" {
   network = stormy_mesh()
   run = Run { seed: 1, ticks: 100, policy: Policy { margin: 0, hold_down: each(0, 1) } }
   senders = emulate(network, run, _ => {}, network.routers.ids()).senders
-  expect senders == modeled_probes(network, run, List.filled_by(names.size, index => index))
+  expect senders == modeled(network, run, destinations_of(none)).summary.senders
   expect senders.any(sender => sender.looped > 0 and sender.dropped > 0 and sender.extra_micros > 0)
 
   // The router a is cut off from the other seven for ticks 9 to 18.
@@ -227,12 +221,12 @@ test "a setting's worst loss and worst run are those of the router that suffers 
 ) {
   network = mesh_of(wires)
   policy = Policy { margin: 0, hold_down }
-  probed = List.filled_by(names.size, index => index).filter(index => index == (only else index))
+  probed = destinations_of(only)
 
   // No router sends 1,000 probes, so 10^12 parts tell any two shares apart.
   shares = List.filled_by(3, offset => {
     run = Run { seed: u64(first_seed) + u64(offset), ticks: 25, policy }
-    senders = modeled_probes(network, run, probed).filter(tally => tally != Tally {})
+    senders = modeled(network, run, probed).summary.senders.filter(tally => tally != Tally {})
     senders
         .map(tally => {
           lost = tally.looped + tally.dropped

@@ -220,14 +220,27 @@ pub fn still_links(network: Mesh) -> List<drift.LinkState> {
   network.links.values.map(link => drift.LinkState { latency: link.profile.base, is_up: true })
 }
 
-pub fn modeled(network: Mesh, run: Run) -> (List<Text>, Tick?, Summary) {
+// All that a run finds out.
+pub data Findings {
+  lines: List<Text>,  // the event lines, as `run` prints them
+  converge: Tick?,
+  summary: Summary,
+}
+
+// Probes go to the routers at the positions in `probed`.
+pub fn modeled(network: Mesh, run: Run, probed: [Int] = []) -> Findings {
+  first_measured = modeled_first_measured(network, run)
   var flaps_by_tick = List<List<Text>>(), loop_ticks = List<LoopRow>(), models = cold_models()
+  var senders = List.filled(names.size, Tally {})
   for tick in 0..run.ticks {
     states = Drift.new(network, run.seed).states_at(network, tick)
     var flaps = List<Text>()
     for edit model in models {
       flaps.append(model.step(network, states, run.policy, tick))
       loop_ticks.append(model.loops(tick))
+      if probed.has(model.destination) and first_measured is some(first) and tick >= first {
+        model.probe(network, states, edit senders)
+      }
     }
 
     flaps_by_tick.push(flaps)
@@ -244,11 +257,11 @@ pub fn modeled(network: Mesh, run: Run) -> (List<Text>, Tick?, Summary) {
     routed_ticks: costs.size,
     cost_micros: costs.sum(),
     unrouted_ticks: models.sum(model => model.unrouted),
-    senders: List.filled(names.size, Tally {}),
-    times: modeled_times(models, modeled_first_measured(network, run)),
+    senders,
+    times: modeled_times(models, first_measured),
   }
 
-  (lines, modeled_converge(network, run), summary)
+  Findings { lines, converge: modeled_converge(network, run), summary }
 }
 
 // Runs every destination of the still mesh together, until all are settled at the same tick.
@@ -285,20 +298,4 @@ fn modeled_times(models: [Model], first_measured: Tick?) -> convergence.Times {
     longest_recovery: lengths.max() else 0,
     longest_open_recovery: cut_short.max() else 0,
   }
-}
-
-// Returns a tally for each sender.
-pub fn modeled_probes(network: Mesh, run: Run, probed: [Int]) -> List<Tally> {
-  var tallies = List.filled(names.size, Tally {})
-  first = modeled_first_measured(network, run) else return tallies
-  var models = cold_models().filter(model => probed.has(model.destination))
-  for tick in 0..run.ticks {
-    states = Drift.new(network, run.seed).states_at(network, tick)
-    for edit model in models {
-      _ = model.step(network, states, run.policy, tick)
-      if tick >= first { model.probe(network, states, edit tallies) }
-    }
-  }
-
-  tallies
 }
