@@ -1,16 +1,11 @@
-// Compares whole runs, line by line, with the model in model.tests.
-import ./cycles
+// Compares whole runs, line by line, with the model in model.tests. After those tests come the ones
+// for rules that a run has to keep even if the model shares a mistake with it.
 import ./drawn {
   Node, Small, Wire, destinations_of, margin_of, mesh_of, slow_starting_mesh, stormy_mesh,
 }
-import ./drift { Drift }
-import ./model {
-  Findings, modeled, modeled_converge, modeled_first_measured, shortest_costs, still_links,
-}
+import ./model { Findings, modeled, modeled_converge, modeled_first_measured }
 import ./report
-import ./routing { Round }
 import ./tables
-import ./trials
 
 // The lines and `converge` are as `run` prints them.
 fn emulated(network: Mesh, run: Run) -> Findings {
@@ -44,17 +39,6 @@ test "the line of every flap and every loop, and the summary, match the model" (
   policy = Policy { margin: margin_of(margin), hold_down, failover: each(false, true) }
   run = Run { seed, ticks: 35, policy }
   expect emulated(network, run) == modeled(network, run)
-}
-
-test "with no hold-down, failover changes no line and no figure" (
-  wires: List<Wire>,
-  seed: u64,
-  margin: Small,
-) {
-  network = mesh_of(wires)
-  policy = Policy { margin: margin_of(margin), hold_down: 0 }
-  expect emulated(network, Run { seed, ticks: 35, policy: Policy { ..policy, failover: true } })
-    == emulated(network, Run { seed, ticks: 35, policy })
 }
 
 test "a long, stormy run matches the model, and does have long loops and every cause" {
@@ -105,86 +89,6 @@ test "converge matches the model with long hold-downs, down to the last tick of 
   }
 }
 
-// The next three don't depend on the model's figures.
-test "the seed, the drift, the outages and failover don't change converge" (
-  wires: List<Wire>,
-  seeds: (u64, u64),
-  margin: Small,
-  hold_down: Small,
-) {
-  policy = Policy { margin: margin_of(margin), hold_down }
-  steady = wires.map(wire => Wire { ..wire, drift: 0, outage: none })
-  first = printed_converge(mesh_of(wires), Run { seed: seeds.0, ticks: 35, policy })
-  second = printed_converge(mesh_of(steady), Run { seed: seeds.1, ticks: 35, policy })
-  expect first == second
-
-  failing_over = Run { seed: seeds.0, ticks: 35, policy: Policy { ..policy, failover: true } }
-  expect printed_converge(mesh_of(wires), failing_over) == first
-}
-
-test "a mesh that flaps never looks calm: each measured tick with a flap is in a recovery" (
-  wires: List<Wire>,
-  seed: u64,
-  hold_down: Small,
-) {
-  var flaps = Set<(Tick, Size)>()
-  network = mesh_of(wires)
-  run = Run {
-    seed,
-    ticks: 60,
-    policy: Policy { margin: 0, hold_down, failover: each(false, true) },
-  }
-
-  summary = emulate(network, run, event => if event.kind is :flap(flap) {
-    flaps.add((flap.tick, network.routers.position_of(event.destination)))
-  })
-
-  expect modeled_first_measured(network, run) is some(first)
-    and summary.times.recovery_ticks >= flaps.count(((tick, _)) => tick >= first)
-}
-
-test "no setting is spared any probes: all are sent the same number" (
-  wires: List<Wire>,
-  seed: u64,
-  margin: Small,
-  hold_down: Small,
-) {
-  network = slow_starting_mesh(wires)
-  policy = Policy { margin: margin_of(margin), hold_down: 10 * hold_down }
-  ticks: Tick = each(4, 35)
-  sent = [policy, Policy { margin: 0, hold_down: 0 }].map(tried => {
-    summary = emulate(network, Run { seed, ticks, policy: tried }, _ => {}, network.routers.ids())
-    summary.senders.map(sender => sender.sent())
-  })
-
-  expect sent[0] == sent[1]
-}
-
-// This doesn't depend on how the rules are worded, as the model does.
-test "once the links are calm, every route settles on a shortest path and stays there" (
-  wires: List<Wire>,
-  hold_down: Small,
-) {
-  network = mesh_of(wires)
-  policy = Policy { margin: 0, hold_down, failover: each(false, true) }
-  noise = Drift.new(network, 1)
-  calm = still_links(network)
-  var table = Table.new(network, network.routers.id_at(0))
-  for tick in 0..200 {
-    links = if tick < 25 { noise.states_at(network, tick) } else { calm }
-    table = table.after(Round { network, links, policy, tick })
-    hops: List<Size?> = table.routes.map(route => {
-      route.path.map(path => network.routers.position_of(path.port.neighbor))
-    })
-
-    if table.is_settled() { expect cycles.find(hops).is_empty() }
-    if tick >= 150 { expect table.is_settled() }
-  }
-
-  expect table.routes[1..].map(route => route.path?.cost.units)
-    == shortest_costs(network, calm)[0][1..].map(cost => some(cost))
-}
-
 test "probes match the model, and change nothing else" (
   wires: List<Wire>,
   seed: u64,
@@ -213,33 +117,68 @@ test "a stormy run's probes match the model, and do meet every fate and a partit
     and senders.sum(sender => sender.sent()) == (100 - first) * 8 * 7 - 10 * 2 * 7
 }
 
-test "a setting's worst loss and worst run are those of the router that suffers most" (
+test "with no hold-down, failover changes no line and no figure" (
   wires: List<Wire>,
-  first_seed: u32,
-  hold_down: Small,
-  only: Node?,
+  seed: u64,
+  margin: Small,
 ) {
   network = mesh_of(wires)
-  policy = Policy { margin: 0, hold_down }
-  probed = destinations_of(only)
+  policy = Policy { margin: margin_of(margin), hold_down: 0 }
+  expect emulated(network, Run { seed, ticks: 35, policy: Policy { ..policy, failover: true } })
+    == emulated(network, Run { seed, ticks: 35, policy })
+}
 
-  // No router sends 1,000 probes, so 10^12 parts tell any two shares apart.
-  shares = List.filled_by(3, offset => {
-    run = Run { seed: u64(first_seed) + u64(offset), ticks: 25, policy }
-    senders = modeled(network, run, probed).summary.senders.filter(tally => tally != Tally {})
-    senders
-        .map(tally => {
-          lost = tally.looped + tally.dropped
-          lost * 1_000_000_000_000 / (lost + tally.delivered)
-        })
-        .max()
-      else 0
+test "the seed, the drift, the outages and failover don't change converge" (
+  wires: List<Wire>,
+  seeds: (u64, u64),
+  margin: Small,
+  hold_down: Small,
+) {
+  policy = Policy { margin: margin_of(margin), hold_down }
+  steady = wires.map(wire => Wire { ..wire, drift: 0, outage: none })
+  first = printed_converge(mesh_of(wires), Run { seed: seeds.0, ticks: 35, policy })
+  second = printed_converge(mesh_of(steady), Run { seed: seeds.1, ticks: 35, policy })
+  expect first == second
+
+  failing_over = Run { seed: seeds.0, ticks: 35, policy: Policy { ..policy, failover: true } }
+  expect printed_converge(mesh_of(wires), failing_over) == first
+}
+
+test "no setting is spared any probes: all are sent the same number" (
+  wires: List<Wire>,
+  seed: u64,
+  margin: Small,
+  hold_down: Small,
+) {
+  network = slow_starting_mesh(wires)
+  policy = Policy { margin: margin_of(margin), hold_down: 10 * hold_down }
+  ticks: Tick = each(4, 35)
+  sent = [policy, Policy { margin: 0, hold_down: 0 }].map(tried => {
+    summary = emulate(network, Run { seed, ticks, policy: tried }, _ => {}, network.routers.ids())
+    summary.senders.map(sender => sender.sent())
   })
 
-  worst = shares.max() else 0
-  ids = probed.map(index => network.routers.id_at(index))
-  plan = trials.Plan { first_seed, runs: 3, ticks: 25, probed: ids }
-  outcome = trials.try_all(network, plan, [policy])[0]
-  expect outcome.worst_lost.units == worst.ceil_div(10_000_000)
-  expect shares.find(worst) == Int(outcome.worst_seed) - first_seed
+  expect sent[0] == sent[1]
+}
+
+// This takes only the first measured tick from the model.
+test "a mesh that flaps never looks calm: each measured tick with a flap is in a recovery" (
+  wires: List<Wire>,
+  seed: u64,
+  hold_down: Small,
+) {
+  var flaps = Set<(Tick, Size)>()
+  network = mesh_of(wires)
+  run = Run {
+    seed,
+    ticks: 60,
+    policy: Policy { margin: 0, hold_down, failover: each(false, true) },
+  }
+
+  summary = emulate(network, run, event => if event.kind is :flap(flap) {
+    flaps.add((flap.tick, network.routers.position_of(event.destination)))
+  })
+
+  expect modeled_first_measured(network, run) is some(first)
+    and summary.times.recovery_ticks >= flaps.count(((tick, _)) => tick >= first)
 }

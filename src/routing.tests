@@ -1,3 +1,7 @@
+import ./cycles
+import ./drawn { Small, Wire, mesh_of }
+import ./drift { Drift }
+import ./model { shortest_costs, still_links }
 import ./topology
 
 // Routes to the first router, with latencies that the test sets by hand.
@@ -152,4 +156,29 @@ test "a count to infinity ends" {
   expect bench.run(5) == "-abc"
   bench.links[0].is_up = false
   expect bench.run(10) == "----"
+}
+
+// Unlike a comparison with the model's routes, this doesn't depend on how the rules are worded.
+test "once the links are calm, every route settles on a shortest path and stays there" (
+  wires: List<Wire>,
+  hold_down: Small,
+) {
+  network = mesh_of(wires)
+  policy = Policy { margin: 0, hold_down, failover: each(false, true) }
+  noise = Drift.new(network, 1)
+  calm = still_links(network)
+  var table = Table.new(network, network.routers.id_at(0))
+  for tick in 0..200 {
+    links = if tick < 25 { noise.states_at(network, tick) } else { calm }
+    table = table.after(Round { network, links, policy, tick })
+    hops: List<Size?> = table.routes.map(route => {
+      route.path.map(path => network.routers.position_of(path.port.neighbor))
+    })
+
+    if table.is_settled() { expect cycles.find(hops).is_empty() }
+    if tick >= 150 { expect table.is_settled() }
+  }
+
+  expect table.routes[1..].map(route => route.path?.cost.units)
+    == shortest_costs(network, calm)[0][1..].map(cost => some(cost))
 }

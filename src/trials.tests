@@ -1,3 +1,5 @@
+import ./drawn { Node, Small, Wire, destinations_of, mesh_of }
+import ./model { modeled }
 import ./samples { valley }
 import ./topology
 
@@ -75,4 +77,34 @@ test "each setting is run with each seed, whatever else is tried or probed" {
     expect outcomes[index].flaps == runs.sum(run => run.flaps)
     expect outcomes[index].loops == runs.sum(run => run.loops)
   }
+}
+
+test "a setting's worst loss and worst run are those of the router that suffers most" (
+  wires: List<Wire>,
+  first_seed: u32,
+  hold_down: Small,
+  only: Node?,
+) {
+  network = mesh_of(wires)
+  policy = Policy { margin: 0, hold_down }
+  probed = destinations_of(only)
+
+  // No router sends 1,000 probes, so 10^12 parts tell any two shares apart.
+  shares = List.filled_by(3, offset => {
+    run = Run { seed: u64(first_seed) + u64(offset), ticks: 25, policy }
+    senders = modeled(network, run, probed).summary.senders.filter(tally => tally != Tally {})
+    own_shares = senders.map(tally => {
+      lost = tally.looped + tally.dropped
+      lost * 1_000_000_000_000 / (lost + tally.delivered)
+    })
+
+    own_shares.max() else 0
+  })
+
+  worst = shares.max() else 0
+  ids = probed.map(index => network.routers.id_at(index))
+  plan = Plan { first_seed, runs: 3, ticks: 25, probed: ids }
+  outcome = try_all(network, plan, [policy])[0]
+  expect outcome.worst_lost.units == worst.ceil_div(10_000_000)
+  expect shares.find(worst) == Int(outcome.worst_seed) - first_seed
 }
