@@ -1,6 +1,6 @@
 // Runs the routing over simulated time, and sums up what happens.
 import idmap { Id }
-import ./convergence
+import ./recoveries
 import ./engine { Engine, Event, Run }
 import ./mesh { Mesh, Router, Tick }
 import ./probes { Tally }
@@ -16,7 +16,7 @@ pub data Summary {
   cost_micros: i128 = 0,      // what the routers believed those paths to cost
   unrouted_ticks: Int = 0,    // one for each route that's lost and not yet restored, at each tick
   senders: List<Tally> = [],  // each router's own probes, in the mesh's order
-  times: convergence.Times = convergence.combine(none, []),
+  times: recoveries.Times = recoveries.combine(none, []),
 }
 
 // Passes each event to `notify`, in order of time. A loop's time is its last tick. It uses no port,
@@ -63,7 +63,7 @@ pub fn emulate<E>(
   }
 
   // Each destination's recoveries are counted over just as many ticks.
-  claim before convergence.combine(_, timers) {
+  claim before recoveries.combine(_, timers) {
     every timer in timers {
       timer.history.size == run.ticks - unmeasured_ticks(network, run.ticks)
     }
@@ -98,7 +98,7 @@ pub fn emulate<E>(
 
   announce_all(state.open_loops(), edit summary, notify)
   timers = state.destinations.map(destination => destination.timer)
-  summary.times = convergence.combine(state.first_measured, timers)
+  summary.times = recoveries.combine(state.first_measured, timers)
   summary
 }
 

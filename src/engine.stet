@@ -1,6 +1,6 @@
 // Holds the routes to every destination, and moves them on a tick at a time.
 import idmap { Id }
-import ./convergence
+import ./recoveries
 import ./drift { Drift, LinkState }
 import ./loops { Loop }
 import ./mesh { Mesh, Router, Tick }
@@ -24,7 +24,7 @@ pub type EventKind =
 pub type Destination {
   pub readonly table: Table,
   pub readonly loops: loops.Tracker = loops.Tracker.new(),
-  pub readonly timer: convergence.Timer = convergence.Timer.new(),
+  pub readonly timer: recoveries.Timer = recoveries.Timer.new(),
 }
 
 // A run that's under way. Other modules can only change it by `advance`.

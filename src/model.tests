@@ -1,6 +1,6 @@
 // A slow, plain model of a whole run, for the meshes in drawn.tests. It takes the links' states
 // from the drift module, and calls nothing else of the program's.
-import ./convergence
+import ./recoveries
 import ./drawn { names }
 import ./drift { Drift }
 import ./emulation { Summary }
@@ -282,7 +282,7 @@ pub fn modeled_first_measured(network: Mesh, run: Run) -> Tick? {
   modeled_converge(network, Run { ..run, policy: Policy { margin: 0, hold_down: 0 } })
 }
 
-fn modeled_times(models: [Model], first_measured: Tick?) -> convergence.Times {
+fn modeled_times(models: [Model], first_measured: Tick?) -> recoveries.Times {
   var lengths = List<Int>(), cut_short = List<Int>()
   for model in models {
     first = first_measured else continue
@@ -291,7 +291,7 @@ fn modeled_times(models: [Model], first_measured: Tick?) -> convergence.Times {
     cut_short.push(spells[spells.size - 1])
   }
 
-  convergence.Times {
+  recoveries.Times {
     first_measured,
     recoveries: lengths.size,
     recovery_ticks: lengths.sum(),

@@ -2,7 +2,7 @@
 import parallel
 import unicode
 import ./choice { Limits }
-import ./convergence { Times }
+import ./recoveries { Times }
 import ./drift { Drift }
 import ./emulation { Summary }
 import ./engine { Event, Flap, Run }
