@@ -1,6 +1,7 @@
 // Words what the commands print. Each report is passed to `write` a piece at a time.
 import parallel
 import unicode
+import ./advice { Advice }
 import ./choice { Limits }
 import ./recoveries { Times }
 import ./drift { Drift }
@@ -60,52 +61,26 @@ pub fn recommendation<E>(
   limits: Limits,
   write: fn(Str) fails E,
 ) -> Bool uses nothing {
-  // With the setting that's advised, no router loses more than the user allowed, in any run.
-  claim before advice_line(advised) {
-    policies.has(advised.policy) and every offset in 0..plan.runs {
-      every sender in trials.run_once(network, plan, advised.policy, offset).senders {
-        trials.loses_at_most(sender, limits.max_lost.units)
-      }
-    }
-  }
-
-  // Nor is any run's mean extra delay above its limit.
-  claim before advice_line(advised) {
-    every offset in 0..plan.runs {
-      summary = trials.run_once(network, plan, advised.policy, offset)
-      trials.delays_at_most(summary, limits.max_extra.units)
-    }
-  }
-
-  // No other setting that's ok has fewer flaps, and if any is ok, one is advised.
-  claim before advice_line(advised) {
-    choice.is_ok(advised, limits) and every other in trials.try_all(network, plan, policies) {
-      if choice.is_ok(other, limits) { advised.flaps <= other.flaps }
-    }
+  // The setting that's printed is the one that `advise` chose, and one is printed if it chose any.
+  claim before advice_line(printed) {
+    found = advice.advise(network, plan, policies, limits)
+    found.chosen is some(index) and found.outcomes.get(index) == printed
   }
 
   claim if succeeds {
     result == (advice_line called)
-      and result
-        == any outcome in trials.try_all(network, plan, policies) { choice.is_ok(outcome, limits) }
+      and result == (advice.advise(network, plan, policies, limits).chosen is not none)
   }
 
-  outcomes = trials.try_all(network, plan, policies)
-  chosen = choice.choose(outcomes, limits)
-  rows = List.filled_by(outcomes.size, index => {
-    verdict = if chosen == index { "chosen" } else { limits.judge(outcomes[index]).label }
-    outcome_row(outcomes[index], plan.runs, verdict)
-  })
-
-  write("{format_table(outcome_headings, rows)}\n")
-  if chosen is some(index) {
-    proof trials.meets_looser_limits(outcomes[index], limits.max_lost.units, limits.max_extra.units)
-    write("{advice_line(outcomes[index])}\n")
+  found = advice.advise(network, plan, policies, limits)
+  write("{outcome_table(found, plan.runs)}\n")
+  if found.chosen is some(index) {
+    write("{advice_line(found.outcomes[index])}\n")
   } else {
     write("no setting is within the limits\n")
   }
 
-  chosen is not none
+  found.chosen is not none
 }
 
 fn event_line(network: Mesh, event: Event) -> Text {
@@ -209,6 +184,15 @@ const outcome_headings: List<Text> = [
   "margin", "hold-down", "mean-flaps", "mean-loops", "probes", "looped", "dropped", "worst-lost-%",
   "worst-extra-ms", "verdict",
 ]
+
+fn outcome_table(found: Advice, runs: Int) -> Text {
+  rows = List.filled_by(found.outcomes.size, index => {
+    verdict = if found.chosen == index { "chosen" } else { found.verdicts[index].label }
+    outcome_row(found.outcomes[index], runs, verdict)
+  })
+
+  format_table(outcome_headings, rows)
+}
 
 fn outcome_row(outcome: Outcome, runs: Int, verdict: Str) -> List<Text> {
   [
