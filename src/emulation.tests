@@ -1,16 +1,16 @@
 // Compares whole runs, line by line, with the model in model.tests. After those tests come the ones
 // for rules that a run has to keep even if the model shares a mistake with it.
+import ./commands
 import ./drawn {
   Node, Small, Wire, destinations_of, margin_of, mesh_of, slow_starting_mesh, stormy_mesh,
 }
 import ./model { Findings, modeled, modeled_converge, modeled_first_measured }
-import ./report
 import ./tables
 
 // The lines and `converge` are as `run` prints them.
 fn emulated(network: Mesh, run: Run) -> Findings {
   var printed = ""
-  report.events(network, run, piece => printed.add(piece))
+  commands.run(network, run, piece => printed.add(piece))
   lines = printed.lines()
   Findings {
     lines: lines[..lines.find("") else 0].map(line => "{line}"),
@@ -26,7 +26,7 @@ fn converge_in(printed: Str) -> Tick? {
 }
 
 fn printed_converge(network: Mesh, run: Run) -> Tick? {
-  converge_in(report.comparison(network, run.seed, run.ticks, [run.policy]))
+  converge_in(commands.compare(network, run.seed, run.ticks, [run.policy]))
 }
 
 test "the line of every flap and every loop, and the summary, match the model" (

@@ -3,9 +3,9 @@ import cli
 import io
 import system
 import ./choice { Limits }
+import ./commands
 import ./engine { Run }
 import ./mesh { Latency, Mesh, Tick }
-import ./report
 import ./routing { Margin, Policy }
 import ./sweep { HoldDowns, Margins }
 import ./topology
@@ -59,10 +59,10 @@ Search is cli.Cli {
 type Failure = bad_input(Text) | write_failed(Text)
 
 // Nothing is reported on a mesh that has no links, since it would look perfect.
-claim before report.events(network, _, _) { network.links.values.size > 0 }
-claim before report.comparison(network, _, _, _) { network.links.values.size > 0 }
-claim before report.recommendation(network, _, _, _, _) { network.links.values.size > 0 }
-claim before report.latencies(network, _, _, _) { network.links.values.size > 0 }
+claim before commands.run(network, _, _) { network.links.values.size > 0 }
+claim before commands.compare(network, _, _, _) { network.links.values.size > 0 }
+claim before commands.choose(network, _, _, _, _) { network.links.values.size > 0 }
+claim before commands.latencies(network, _, _, _) { network.links.values.size > 0 }
 
 fn load(file: cli.File) -> Mesh {
   text = io.read_text(file.path()) catch e { fail Failure.bad_input("{e.unquoted()}") }
@@ -97,7 +97,7 @@ fn plan_for(network: Mesh, options: Options, search: Search) -> Plan {
 // Returns the exit code.
 fn write_report(options: Options, write: fn(Str) fails io.Error) -> u8 {
   // `run` goes by the settings on the command line.
-  claim before report.events(_, given, _) {
+  claim before commands.run(_, given, _) {
     options.command is :run(_, setting)
       and (given.seed, given.ticks) == (options.seed, options.ticks)
       and (given.policy.margin, given.policy.hold_down) == (setting.margin, setting.hold_down)
@@ -105,7 +105,7 @@ fn write_report(options: Options, write: fn(Str) fails io.Error) -> u8 {
   }
 
   // So does `choose`.
-  claim before report.recommendation(network, plan, _, limits, _) {
+  claim before commands.choose(network, plan, _, limits, _) {
     options.command is :choose(_, _, search)
       and (plan.first_seed, plan.runs, plan.ticks) == (options.seed, search.runs, options.ticks)
       and (limits.max_lost, limits.max_extra) == (search.max_lost, search.max_extra)
@@ -113,12 +113,12 @@ fn write_report(options: Options, write: fn(Str) fails io.Error) -> u8 {
   }
 
   // Every setting that `compare` or `choose` tries fails over if the flag was given, and only then.
-  claim before report.comparison(_, _, _, tried) {
+  claim before commands.compare(_, _, _, tried) {
     options.command is :compare(_, choices)
       and every policy in tried { policy.failover == choices.failover }
   }
 
-  claim before report.recommendation(_, _, tried, _, _) {
+  claim before commands.choose(_, _, tried, _, _) {
     options.command is :choose(_, choices, _)
       and every policy in tried { policy.failover == choices.failover }
   }
@@ -132,20 +132,20 @@ fn write_report(options: Options, write: fn(Str) fails io.Error) -> u8 {
         failover: setting.failover,
       }
 
-      report.events(load(file), Run { seed, ticks, policy }, write)
+      commands.run(load(file), Run { seed, ticks, policy }, write)
     }
     :compare(file, choices) => {
       policies = sweep.policies(choices.margins, choices.hold_downs, choices.failover)
-      write(report.comparison(load(file), seed, ticks, policies))
+      write(commands.compare(load(file), seed, ticks, policies))
     }
     :choose(file, choices, search) => {
       network = load(file)
       plan = plan_for(network, options, search)
       policies = sweep.policies(choices.margins, choices.hold_downs, choices.failover)
       limits = Limits { max_lost: search.max_lost, max_extra: search.max_extra }
-      if not report.recommendation(network, plan, policies, limits, write) { return 1 }
+      if not commands.choose(network, plan, policies, limits, write) { return 1 }
     }
-    :latencies(file) => report.latencies(load(file), seed, ticks, write)
+    :latencies(file) => commands.latencies(load(file), seed, ticks, write)
   }
 
   0

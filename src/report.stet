@@ -1,89 +1,31 @@
-// Words what the commands print. Each report is passed to `write` a piece at a time.
-import parallel
+// Words what the commands print. It's given every figure, and runs nothing itself.
 import unicode
 import ./advice { Advice }
-import ./choice { Limits }
-import ./recoveries { Times }
-import ./drift { Drift }
+import ./drift { LinkState }
 import ./emulation { Summary }
-import ./engine { Event, Flap, Run }
+import ./engine { Event, Flap }
 import ./loops { Loop }
 import ./mesh { Mesh, Millis, Tick }
+import ./recoveries { Times }
 import ./routing { Loss, Path, Policy }
-import ./still_mesh
-import ./trials { Outcome, Plan }
+import ./trials { Outcome }
 
-// Writes a tab-separated table, with a row for each tick and a column for each link.
-pub fn latencies<E>(network: Mesh, seed: u64, ticks: Tick, write: fn(Str) fails E) uses nothing {
+// The table of latencies has tabs between its cells, and a column for each link. This and each row
+// end with a newline.
+pub fn latency_headings(network: Mesh) -> Text {
   names = network.links.values.map(link => {
     "\t{network.name_of(link.ends.0)}--{network.name_of(link.ends.1)}"
   })
 
-  write("tick{names.join("")}\n")
-  noise = Drift.new(network, seed)
-  for tick in 0..ticks {
-    cells = noise.states_at(network, tick).map(state => {
-      if state.is_up { "\t{state.latency}" } else { "\tdown" }
-    })
-
-    write("{tick}{cells.join("")}\n")
-  }
+  "tick{names.join("")}\n"
 }
 
-// Writes a line for each flap and each loop, and then the summary.
-pub fn events<E>(network: Mesh, run: Run, write: fn(Str) fails E) uses nothing {
-  claim before emulation.emulate(emulated, given, _) {
-    identical(emulated, network) and given == run
-  }
-
-  summary = emulation.emulate(network, run, event => write("{event_line(network, event)}\n"))
-  if summary.flaps + summary.loops > 0 { write("\n") }
-  row = summary_row(run.policy, converge_of(network, run, summary.times), summary)
-  write(format_table(summary_headings, [row]))
+pub fn latency_row(tick: Tick, links: [LinkState]) -> Text {
+  cells = links.map(link => if link.is_up { "\t{link.latency}" } else { "\tdown" })
+  "{tick}{cells.join("")}\n"
 }
 
-// Returns a summary with a row for each policy. They all meet the same latencies.
-pub fn comparison(network: Mesh, seed: u64, ticks: Tick, policies: [Policy]) -> Text uses nothing {
-  rows = parallel.map(policies, policy => {
-    run = Run { seed, ticks, policy }
-    summary = emulation.emulate(network, run, _ => {})
-    summary_row(policy, converge_of(network, run, summary.times), summary)
-  })
-
-  format_table(summary_headings, rows)
-}
-
-// Writes a row for each policy, and says which to use. Returns false if none is within the limits.
-pub fn recommendation<E>(
-  network: Mesh,
-  plan: Plan,
-  policies: [Policy],
-  limits: Limits,
-  write: fn(Str) fails E,
-) -> Bool uses nothing {
-  // The setting that's printed is the one that `advise` chose, and one is printed if it chose any.
-  claim before advice_line(printed) {
-    found = advice.advise(network, plan, policies, limits)
-    found.chosen is some(index) and found.outcomes.get(index) == printed
-  }
-
-  claim if succeeds {
-    result == (advice_line called)
-      and result == (advice.advise(network, plan, policies, limits).chosen is not none)
-  }
-
-  found = advice.advise(network, plan, policies, limits)
-  write("{outcome_table(found, plan.runs)}\n")
-  if found.chosen is some(index) {
-    write("{advice_line(found.outcomes[index])}\n")
-  } else {
-    write("no setting is within the limits\n")
-  }
-
-  found.chosen is not none
-}
-
-fn event_line(network: Mesh, event: Event) -> Text {
+pub fn event_line(network: Mesh, event: Event) -> Text {
   destination = network.name_of(event.destination)
   match event.kind {
     :flap(flap) => flap_line(network, destination, flap)
@@ -132,7 +74,9 @@ const summary_headings: List<Text> = [
   "unrouted", "mean-ms",
 ]
 
-fn summary_row(policy: Policy, converge: Tick?, summary: Summary) -> List<Text> {
+pub fn summary_table(rows: [List<Text>]) -> Text { format_table(summary_headings, rows) }
+
+pub fn summary_row(policy: Policy, converge: Tick?, summary: Summary) -> List<Text> {
   [
     margin_text(policy),
     "{policy.hold_down}",
@@ -145,17 +89,6 @@ fn summary_row(policy: Policy, converge: Tick?, summary: Summary) -> List<Text> 
     "{summary.unrouted_ticks}",
     mean_cost_text(summary),
   ]
-}
-
-// A run has already timed the baseline's cold start, so only another setting's takes any work.
-fn converge_of(network: Mesh, run: Run, times: Times) -> Tick? {
-  proved require times.first_measured
-    == still_mesh.converge(network, still_mesh.baseline, run.ticks)
-
-  claim result == still_mesh.converge(network, run.policy, run.ticks)
-
-  if run.policy == still_mesh.baseline { return times.first_measured }
-  still_mesh.converge(network, run.policy, run.ticks)
 }
 
 type Tenths = Decimal(1)
@@ -185,7 +118,7 @@ const outcome_headings: List<Text> = [
   "worst-extra-ms", "verdict",
 ]
 
-fn outcome_table(found: Advice, runs: Int) -> Text {
+pub fn outcome_table(found: Advice, runs: Int) -> Text {
   rows = List.filled_by(found.outcomes.size, index => {
     verdict = if found.chosen == index { "chosen" } else { found.verdicts[index].label }
     outcome_row(found.outcomes[index], runs, verdict)
@@ -214,7 +147,9 @@ fn per_run_text(total: Int, runs: Int) -> Text {
   "{mean}"
 }
 
-fn advice_line(chosen: Outcome) -> Text {
+pub const no_advice_line = "no setting is within the limits"
+
+pub fn advice_line(chosen: Outcome) -> Text {
   setting = "--margin {margin_text(chosen.policy)} --hold-down {chosen.policy.hold_down}"
   flag = if chosen.policy.failover { " --failover" } else { "" }
   "use {setting}{flag} (worst run: --seed {chosen.worst_seed})"
