@@ -107,10 +107,10 @@ fn longest_recovery_text(times: Times) -> Text {
   if times.longest_open_recovery == longest { "{longest}+" } else { "{longest}" }
 }
 
+// The total can be too large for an Int, which is all that `from_ratio` takes.
 fn mean_cost_text(summary: Summary) -> Text {
-  if summary.routed_ticks == 0 { return "-" }
-  rounded = (summary.cost_micros + summary.routed_ticks / 2) / summary.routed_ticks
-  "{Millis.units(Int(rounded))}"
+  micros = summary.cost_micros.div_round(summary.routed_ticks, :half_up) else return "-"
+  "{Millis.units(Int(micros))}"
 }
 
 const outcome_headings: List<Text> = [
