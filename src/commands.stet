@@ -6,33 +6,34 @@ import ./choice { Limits }
 import ./drift { Drift }
 import ./emulation
 import ./engine { Run }
+import ./measured_ticks { MeasuredTicks }
 import ./mesh { Mesh, Tick }
-import ./recoveries { Times }
 import ./report
 import ./routing { Policy }
-import ./still_mesh
 import ./trials { Plan }
 
 // Writes a line for each flap and each loop, and then the summary.
 pub fn run<E>(network: Mesh, wanted: Run, write: fn(Str) fails E) uses nothing {
-  claim before emulation.emulate(emulated, given, _) {
+  claim before emulation.emulate(emulated, given, _, _) {
     identical(emulated, network) and given == wanted
   }
 
-  summary =
-    emulation.emulate(network, wanted, event => { write("{report.event_line(network, event)}\n") })
+  measured = MeasuredTicks.new(network, wanted.ticks)
+  summary = emulation.emulate(network, wanted, measured, event => {
+    write("{report.event_line(network, event)}\n")
+  })
 
   if summary.flaps + summary.loops > 0 { write("\n") }
-  row = report.summary_row(wanted.policy, converge_of(network, wanted, summary.times), summary)
-  write(report.summary_table([row]))
+  converge = measured.converge_of(network, wanted.policy, wanted.ticks)
+  write(report.summary_table([report.summary_row(wanted.policy, converge, summary)]))
 }
 
 // Returns a summary with a row for each policy. They all meet the same latencies.
 pub fn compare(network: Mesh, seed: u64, ticks: Tick, policies: [Policy]) -> Text uses nothing {
+  measured = MeasuredTicks.new(network, ticks)
   rows = parallel.map(policies, policy => {
-    wanted = Run { seed, ticks, policy }
-    summary = emulation.emulate(network, wanted, _ => {})
-    report.summary_row(policy, converge_of(network, wanted, summary.times), summary)
+    summary = emulation.emulate(network, Run { seed, ticks, policy }, measured, _ => {})
+    report.summary_row(policy, measured.converge_of(network, policy, ticks), summary)
   })
 
   report.summary_table(rows)
@@ -75,15 +76,4 @@ pub fn latencies<E>(network: Mesh, seed: u64, ticks: Tick, write: fn(Str) fails 
   for tick in 0..ticks {
     write(report.latency_row(tick, noise.states_at(network, tick)))
   }
-}
-
-// A run has already timed the baseline's cold start, so only another setting's takes any work.
-fn converge_of(network: Mesh, run: Run, times: Times) -> Tick? {
-  proved require times.first_measured
-    == still_mesh.converge(network, still_mesh.baseline, run.ticks)
-
-  claim result == still_mesh.converge(network, run.policy, run.ticks)
-
-  if run.policy == still_mesh.baseline { return times.first_measured }
-  still_mesh.converge(network, run.policy, run.ticks)
 }

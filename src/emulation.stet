@@ -1,11 +1,11 @@
 // Runs the routing over simulated time, and sums up what happens.
 import idmap { Id }
-import ./recoveries
 import ./engine { Engine, Event, Run }
-import ./mesh { Mesh, Router, Tick }
+import ./measured_ticks { MeasuredTicks }
+import ./mesh { Mesh, Router }
 import ./probes { Tally }
-import ./routing { Policy, Table }
-import ./still_mesh
+import ./recoveries
+import ./routing { Table }
 
 // Apart from `times`, each figure is a total over all destinations and ticks.
 pub data Summary {
@@ -16,7 +16,7 @@ pub data Summary {
   cost_micros: i128 = 0,      // what the routers believed those paths to cost
   unrouted_ticks: Int = 0,    // one for each route that's lost and not yet restored, at each tick
   senders: List<Tally> = [],  // each router's own probes, in the mesh's order
-  times: recoveries.Times = recoveries.combine(none, []),
+  times: recoveries.Times = recoveries.combine([]),
 }
 
 // Passes each event to `notify`, in order of time. A loop's time is its last tick. It uses no port,
@@ -24,12 +24,15 @@ pub data Summary {
 pub fn emulate<E>(
   network: Mesh,
   run: Run,
+  measured: MeasuredTicks,
   notify: fn(Event) fails E,
   probed: [Id<Router>] = [],
 ) -> Summary uses nothing {
+  proved require measured.fits(network, run.ticks)
+
   // There's one engine, for this mesh and run, and it runs each tick in turn.
   claim Engine.new.calls.size <= 1
-  claim before Engine.advance(state) {
+  claim before Engine.advance(state, _) {
     identical(state.network, network)
       and state.run == run
       and state.tick == Engine.advance.calls.size
@@ -55,22 +58,20 @@ pub fn emulate<E>(
       and state.run == run
       and destinations == probed
       and state.tick == Engine.advance.calls.size
-      and state.tick - 1 == unmeasured_ticks(network, run.ticks) + probes.send.calls.size
+      and measured.first == state.tick - 1 - probes.send.calls.size
   }
 
   claim if succeeds and probed.size > 0 {
-    probes.send.calls.size == run.ticks - unmeasured_ticks(network, run.ticks)
+    probes.send.calls.size == measured.count_before(run.ticks)
   }
 
-  // Each destination's recoveries are counted over just as many ticks.
-  claim before recoveries.combine(_, timers) {
-    every timer in timers {
-      timer.history.size == run.ticks - unmeasured_ticks(network, run.ticks)
-    }
+  // Each destination's recoveries are counted over just the same ticks.
+  claim before Engine.advance(state, is_measured) {
+    is_measured == (measured.first is some(first) and state.tick >= first)
   }
 
-  claim if succeeds {
-    result.times.first_measured == still_mesh.converge(network, still_mesh.baseline, run.ticks)
+  claim before recoveries.combine(timers) {
+    every timer in timers { timer.history.size == measured.count_before(run.ticks) }
   }
 
   var summary = Summary { senders: List.filled(network.routers.size(), Tally {}) }
@@ -78,33 +79,21 @@ pub fn emulate<E>(
   for tick in 0..run.ticks {
     invariant Engine.advance.calls.size == tick and announce_all.calls.size == tick
     invariant probes.send.calls.size
-      == if probed.size > 0 and state.first_measured is some(first) {
-        max(tick - first, 0)
-      } else {
-        0
-      }
-
+      == if probed.size > 0 { measured.count_before(tick) } else { 0 }
     invariant every destination in state.destinations {
-      destination.timer.history.size
-        == if state.first_measured is some(first) { max(tick - first, 0) } else { 0 }
+      destination.timer.history.size == measured.count_before(tick)
     }
 
-    announce_all(state.advance(), edit summary, notify)
+    is_measured = measured.has(tick)
+    announce_all(state.advance(is_measured), edit summary, notify)
     for destination in state.destinations { summary.count_routes(destination.table) }
-    if probed.size > 0 and state.is_measured(tick) {
-      probes.send(edit summary.senders, state, probed)
-    }
+    if is_measured and probed.size > 0 { probes.send(edit summary.senders, state, probed) }
   }
 
   announce_all(state.open_loops(), edit summary, notify)
   timers = state.destinations.map(destination => destination.timer)
-  summary.times = recoveries.combine(state.first_measured, timers)
+  summary.times = recoveries.combine(timers)
   summary
-}
-
-// How many ticks come before the first measured tick. No setting and no seed has a say in it.
-spec fn unmeasured_ticks(network: Mesh, ticks: Tick) -> Int {
-  still_mesh.converge(network, Policy { margin: 0, hold_down: 0 }, ticks) else ticks
 }
 
 fn announce_all<E>(events: [Event], edit summary: Summary, notify: fn(Event) fails E) {

@@ -4,8 +4,14 @@ import ./commands
 import ./drawn {
   Node, Small, Wire, destinations_of, margin_of, mesh_of, slow_starting_mesh, stormy_mesh,
 }
+import ./mesh { Tick }
 import ./model { Findings, modeled, modeled_converge, modeled_first_measured }
+import ./routing { Policy }
 import ./tables
+
+fn summary_of(network: Mesh, run: Run, probed: [Id<Router>] = []) -> Summary {
+  emulate(network, run, MeasuredTicks.new(network, run.ticks), _ => {}, probed)
+}
 
 // The lines and `converge` are as `run` prints them.
 fn emulated(network: Mesh, run: Run) -> Findings {
@@ -15,7 +21,8 @@ fn emulated(network: Mesh, run: Run) -> Findings {
   Findings {
     lines: lines[..lines.find("") else 0].map(line => "{line}"),
     converge: converge_in(printed),
-    summary: emulate(network, run, _ => {}),
+    first_measured: MeasuredTicks.new(network, run.ticks).first,
+    summary: summary_of(network, run),
   }
 }
 
@@ -101,14 +108,14 @@ test "probes match the model, and change nothing else" (
   run = Run { seed, ticks: 35, policy }
   probed = destinations_of(only)
   senders = modeled(network, run, probed).summary.senders
-  expect emulate(network, run, _ => {}, probed.map(index => network.routers.id_at(index)))
-    == Summary { ..emulate(network, run, _ => {}), senders }
+  expect summary_of(network, run, probed.map(index => network.routers.id_at(index)))
+    == Summary { ..summary_of(network, run), senders }
 }
 
 test "a stormy run's probes match the model, and do meet every fate and a partition" {
   network = stormy_mesh()
   run = Run { seed: 1, ticks: 100, policy: Policy { margin: 0, hold_down: each(0, 1) } }
-  senders = emulate(network, run, _ => {}, network.routers.ids()).senders
+  senders = summary_of(network, run, network.routers.ids()).senders
   expect senders == modeled(network, run, destinations_of(none)).summary.senders
   expect senders.any(sender => sender.looped > 0 and sender.dropped > 0 and sender.extra_micros > 0)
 
@@ -154,7 +161,7 @@ test "no setting is spared any probes: all are sent the same number" (
   policy = Policy { margin: margin_of(margin), hold_down: 10 * hold_down }
   ticks: Tick = each(4, 35)
   sent = [policy, Policy { margin: 0, hold_down: 0 }].map(tried => {
-    summary = emulate(network, Run { seed, ticks, policy: tried }, _ => {}, network.routers.ids())
+    summary = summary_of(network, Run { seed, ticks, policy: tried }, network.routers.ids())
     summary.senders.map(sender => sender.sent())
   })
 
@@ -175,7 +182,8 @@ test "a mesh that flaps never looks calm: each measured tick with a flap is in a
     policy: Policy { margin: 0, hold_down, failover: each(false, true) },
   }
 
-  summary = emulate(network, run, event => if event.kind is :flap(flap) {
+  measured = MeasuredTicks.new(network, run.ticks)
+  summary = emulate(network, run, measured, event => if event.kind is :flap(flap) {
     flaps.add((flap.tick, network.routers.position_of(event.destination)))
   })
 

@@ -1,11 +1,10 @@
 // Holds the routes to every destination, and moves them on a tick at a time.
 import idmap { Id }
-import ./recoveries
 import ./drift { Drift, LinkState }
 import ./loops { Loop }
 import ./mesh { Mesh, Router, Tick }
+import ./recoveries
 import ./routing { Cause, Path, Policy, Round, Table }
-import ./still_mesh
 
 part engine_rules
 
@@ -32,7 +31,6 @@ pub type Engine {
   pub readonly network: read Mesh,
   pub readonly run: Run,
   pub readonly noise: Drift,
-  pub readonly first_measured: Tick?,  // It's none if the run is too short to have that tick.
   pub readonly destinations: List<Destination>,
   pub readonly links: List<LinkState> = [],  // as they were at the latest tick
   pub readonly tick: Tick = 0,               // the next one to run
@@ -44,8 +42,6 @@ pub fn Engine.new(network: Mesh, run: Run) -> Engine {
   claim identical(result.network, network) and result.run == run and result.tick == 0
   claim identical(result.noise, Drift.new(network, run.seed))
 
-  claim result.first_measured == still_mesh.converge(network, still_mesh.baseline, run.ticks)
-
   // Every router is a destination, with no routes, no loops and no recoveries yet.
   claim result.destinations.size == network.routers.values.size
   claim every index, destination in result.destinations {
@@ -55,13 +51,12 @@ pub fn Engine.new(network: Mesh, run: Run) -> Engine {
       and destination.timer.history.size == 0
   }
 
-  first_measured = still_mesh.converge(network, still_mesh.baseline, run.ticks)
   destinations = network.routers.ids().map(id => Destination { table: Table.new(network, id) })
-  Engine { network, run, noise: Drift.new(network, run.seed), first_measured, destinations }
+  Engine { network, run, noise: Drift.new(network, run.seed), destinations }
 }
 
 // Runs one tick. Returns the loops that it broke, and then its flaps.
-pub fn Engine.advance(edit self) -> List<Event> {
+pub fn Engine.advance(edit self, is_measured: Bool) -> List<Event> {
   claim @tick == old @tick + 1 and @destinations.size == (old @destinations).size
   claim @run == old @run and identical(@network, old @network) and identical(@noise, old @noise)
 
@@ -73,10 +68,9 @@ pub fn Engine.advance(edit self) -> List<Event> {
     }
   }
 
-  // From the first measured tick onward, each destination's timer is told of this tick, once.
-  claim @first_measured == old @first_measured
+  // Each destination's timer is told of this tick once if it's measured, and otherwise not at all.
   claim every index, destination in @destinations {
-    destination.is_timed_after((old @destinations)[index], counts(@first_measured, old @tick))
+    destination.has_recorded((old @destinations)[index], is_measured)
   }
 
   // Each loop that it broke and each flap is returned once, and nothing else is.
@@ -87,13 +81,12 @@ pub fn Engine.advance(edit self) -> List<Event> {
   spec before = @destinations
   links = @noise.states_at(@network, @tick)
   round = Round { network: @network, links, policy: @run.policy, tick: @tick }
-  is_timed = @is_measured(@tick)
   var broken = List<Event>(), events = List<Event>()
   for index, edit destination in @destinations {
     invariant broken == ended_events(before, @destinations[..index])
     invariant events == flap_events(@network, @destinations[..index], @tick)
 
-    broken.append(destination.advance(round, is_timed))
+    broken.append(destination.advance(round, is_measured))
 
     // The table is still in the cache here. A loop of its own for this is slower on a large mesh.
     add_flaps(edit events, destination.table, round)
@@ -103,11 +96,6 @@ pub fn Engine.advance(edit self) -> List<Event> {
   @tick += 1
   events.replace_range(0, 0, broken)  // There are far more flaps, so this saves a copy of them.
   events
-}
-
-// Recoveries and probes count only at the ticks for which this is true.
-pub fn Engine.is_measured(self, tick: Tick) -> Bool {
-  @first_measured is some(first) and first <= tick
 }
 
 // Returns the loops that are there at the latest tick.
@@ -121,15 +109,15 @@ pub fn Engine.open_loops(self) -> List<Event> {
 }
 
 // Runs one round, and returns the loops that it broke.
-fn Destination.advance(edit self, round: Round, is_timed: Bool) -> List<Event> {
+fn Destination.advance(edit self, round: Round, is_measured: Bool) -> List<Event> {
   proved require @table.fits(round.network)
 
   claim @table.fits(round.network) and @follows(old self, round)
-  claim @is_timed_after(old self, is_timed)
+  claim @has_recorded(old self, is_measured)
   claim result == loops_broken(old self, self)
 
   @table = @table.after(round)
-  if is_timed { @timer.observe(@table.is_settled()) }
+  if is_measured { @timer.observe(@table.is_settled()) }
   broken = @loops.observe(next_hops(round.network, @table), round.tick)
   broken.map(ended => Event { destination: @table.destination, kind: :ended_loop(ended) })
 }

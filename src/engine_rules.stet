@@ -13,15 +13,10 @@ pub spec fn Destination.follows(self, before: Destination, round: Round) -> Bool
     and @loops.continues(before.loops, round.tick)
 }
 
-// No tick before the first measured one counts in a recovery.
-pub spec fn counts(first_measured: Tick?, tick: Tick) -> Bool {
-  first_measured is some(first) and tick >= first
-}
-
-// If the tick counts, the timer has recorded whether the new table is settled.
-pub spec fn Destination.is_timed_after(self, before: Destination, does_count: Bool) -> Bool {
+// If the tick is measured, the timer has recorded whether the new table is settled.
+pub spec fn Destination.has_recorded(self, before: Destination, is_measured: Bool) -> Bool {
   is_settled = every route in @table.routes { not route.is_news and route.step != :held }
-  @timer.history == before.timer.history + if does_count { [is_settled] } else { [] }
+  @timer.history == before.timer.history + if is_measured { [is_settled] } else { [] }
 }
 
 // The position of each router's next hop.

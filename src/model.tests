@@ -1,12 +1,12 @@
 // A slow, plain model of a whole run, for the meshes in drawn.tests. It takes the links' states
 // from the drift module, and calls nothing else of the program's.
-import ./recoveries
 import ./drawn { names }
 import ./drift { Drift }
 import ./emulation { Summary }
 import ./engine { Run }
 import ./mesh { Mesh, Tick }
 import ./probes { Tally }
+import ./recoveries
 import ./routing { Policy }
 
 // A route as a path vector: every router that it was last heard to pass, ending at the destination.
@@ -224,6 +224,7 @@ pub fn still_links(network: Mesh) -> List<drift.LinkState> {
 pub data Findings {
   lines: List<Text>,  // the event lines, as `run` prints them
   converge: Tick?,
+  first_measured: Tick?,
   summary: Summary,
 }
 
@@ -261,7 +262,7 @@ pub fn modeled(network: Mesh, run: Run, probed: [Int] = []) -> Findings {
     times: modeled_times(models, first_measured),
   }
 
-  Findings { lines, converge: modeled_converge(network, run), summary }
+  Findings { lines, converge: modeled_converge(network, run), first_measured, summary }
 }
 
 // Runs every destination of the still mesh together, until all are settled at the same tick.
@@ -292,7 +293,6 @@ fn modeled_times(models: [Model], first_measured: Tick?) -> recoveries.Times {
   }
 
   recoveries.Times {
-    first_measured,
     recoveries: lengths.size,
     recovery_ticks: lengths.sum(),
     longest_recovery: lengths.max() else 0,

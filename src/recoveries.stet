@@ -1,5 +1,4 @@
 // Times the recoveries. Each is an unbroken stretch of ticks at which a destination isn't settled.
-import ./mesh { Tick }
 
 // One destination's recoveries. The figures include one that's under way, with its ticks so far.
 pub type Timer {
@@ -42,7 +41,7 @@ pub fn Timer.new() -> Timer {
   Timer {}
 }
 
-// Call this once for each tick that counts.
+// Call this once for each measured tick.
 pub fn Timer.observe(edit self, is_settled: Bool) {
   claim @history == old @history + [is_settled]
 
@@ -60,16 +59,14 @@ pub fn Timer.observe(edit self, is_settled: Bool) {
 
 // The timers of all destinations, taken together.
 pub data Times {
-  first_measured: Tick?,  // the tick that they count from, or none if that never came
   recoveries: Int,
   recovery_ticks: Int,
   longest_recovery: Int,
   longest_open_recovery: Int,  // the longest that the end of the run cut short
 }
 
-pub fn combine(first_measured: Tick?, timers: [Timer]) -> Times {
+pub fn combine(timers: [Timer]) -> Times {
   Times {
-    first_measured,
     recoveries: timers.sum(timer => timer.recoveries),
     recovery_ticks: timers.sum(timer => timer.recovery_ticks),
     longest_recovery: timers.map(timer => timer.longest_recovery).max() else 0,

@@ -1,6 +1,6 @@
 // Each history is one destination's, with an x for an unsettled tick and a dot for a settled one.
 fn times_of(histories: [Str]) -> Times {
-  combine(0, histories.map(history => {
+  combine(histories.map(history => {
     var timer = Timer.new()
     for mark in history.bytes { timer.observe(mark == '.') }
     timer
@@ -15,11 +15,6 @@ test "a destination that never settles has one long recovery, and a calm one has
 }
 
 test "every stretch is a recovery, including the first and one that's cut short" {
-  expect times_of(["xxxxx.xxx..x.", "x.xx.xxx..xxx"]) == Times {
-    first_measured: 0,
-    recoveries: 7,
-    recovery_ticks: 18,
-    longest_recovery: 5,
-    longest_open_recovery: 3,
-  }
+  expect times_of(["xxxxx.xxx..x.", "x.xx.xxx..xxx"])
+    == Times { recoveries: 7, recovery_ticks: 18, longest_recovery: 5, longest_open_recovery: 3 }
 }

@@ -4,10 +4,6 @@ import ./drift { LinkState }
 import ./mesh { Mesh, Router, Tick }
 import ./routing { Policy, Round, Table }
 
-// This setting's `converge` is the first measured tick. Every setting is measured from there, so
-// that none can hide what it does behind a slow start of its own.
-pub const baseline = Policy { margin: 0, hold_down: 0 }
-
 // Returns the first tick at which every destination is settled, or none if that takes all `ticks`.
 //
 // With the links still, a destination that has settled stays settled. So each is run by itself, and

@@ -3,6 +3,7 @@ import idmap { Id }
 import parallel
 import ./emulation { Summary }
 import ./engine { Run }
+import ./measured_ticks { MeasuredTicks }
 import ./mesh { Mesh, Millis, Router, Tick }
 import ./probes { Tally }
 import ./routing { Policy }
@@ -52,7 +53,7 @@ pub fn try_all(network: Mesh, plan: Plan, policies: [Policy]) -> List<Outcome> u
 
 pub fn run_once(network: Mesh, plan: Plan, policy: Policy, index: Size) -> Summary {
   // It's the emulation that `run` would do for this seed and setting.
-  claim before emulation.emulate(emulated, run, _, probed) {
+  claim before emulation.emulate(emulated, run, _, _, probed) {
     identical(emulated, network)
       and run.seed == plan.first_seed + index
       and (run.ticks, run.policy) == (plan.ticks, policy)
@@ -62,7 +63,7 @@ pub fn run_once(network: Mesh, plan: Plan, policy: Policy, index: Size) -> Summa
   claim last emulation.emulate returned summary and result == summary
 
   run = Run { seed: plan.first_seed + u64(index), ticks: plan.ticks, policy }
-  emulation.emulate(network, run, _ => {}, plan.probed)
+  emulation.emulate(network, run, MeasuredTicks.new(network, plan.ticks), _ => {}, plan.probed)
 }
 
 fn sum_up(policy: Policy, first_seed: u64, runs: [Summary]) -> Outcome {

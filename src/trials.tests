@@ -70,7 +70,12 @@ test "each setting is run with each seed, whatever else is tried or probed" {
   outcomes = try_all(network, Plan { first_seed: 7, runs: 3, ticks: 60, probed }, policies)
   for index, policy in policies {
     runs = [u64(7), 8, 9].map(seed => {
-      emulation.emulate(network, Run { seed, ticks: 60, policy }, _ => {})
+      emulation.emulate(
+        network,
+        Run { seed, ticks: 60, policy },
+        MeasuredTicks.new(network, 60),
+        _ => {},
+      )
     })
 
     expect outcomes[index].policy == policy
