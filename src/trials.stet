@@ -76,22 +76,14 @@ fn sum_up(policy: Policy, first_seed: u64, runs: [Summary]) -> Outcome {
   worst_lost = lost_share(worst_sender)
   proof bounds_the_rest(worst_sender, worst_lost.units)
 
-  var delivered = 0, looped = 0, dropped = 0
-  for index, run in runs {
-    invariant delivered == runs[..index].sum(each => delivered_in(each))
-    invariant looped == runs[..index].sum(each => looped_in(each))
-    invariant dropped == runs[..index].sum(each => dropped_in(each))
-
-    delivered += run.senders.sum(sender => sender.delivered)
-    looped += run.senders.sum(sender => sender.looped)
-    dropped += run.senders.sum(sender => sender.dropped)
-  }
-
+  totals = runs.map(run => all_probes(run))
+  looped = totals.sum(total => total.looped)
+  dropped = totals.sum(total => total.dropped)
   Outcome {
     policy,
     flaps: runs.sum(run => run.flaps),
     loops: runs.sum(run => run.loops),
-    probes: delivered + looped + dropped,
+    probes: totals.sum(total => total.delivered) + looped + dropped,
     looped,
     dropped,
     worst_lost,
@@ -100,12 +92,29 @@ fn sum_up(policy: Policy, first_seed: u64, runs: [Summary]) -> Outcome {
   }
 }
 
+// The probes of all of a run's senders, taken together.
+fn all_probes(run: Summary) -> Tally {
+  claim result.delivered == delivered_in(run) and result.extra_micros == extra_in(run)
+  claim result.looped == looped_in(run) and result.dropped == dropped_in(run)
+
+  Tally {
+    delivered: run.senders.sum(sender => sender.delivered),
+    looped: run.senders.sum(sender => sender.looped),
+    dropped: run.senders.sum(sender => sender.dropped),
+    extra_micros: run.senders.sum(sender => sender.extra_micros),
+  }
+}
+
+// A share of 0 out of 1, which any loss is higher than. An empty tally wouldn't do, since no share
+// is higher than 0 out of 0.
+const no_loss = Tally { delivered: 1 }
+
 // Returns the first run in which a sender lost the highest share, and that sender's tally. If
-// nothing was lost, that's the first run, and a tally with no loss.
+// nothing was lost, that's the first run, and `no_loss`.
 fn find_worst(runs: [Summary]) -> (Size, Tally) {
   claim none_beats(runs, result.1) and is_first_with(runs, result.0, result.1)
 
-  var worst_run: Size = 0, worst = Tally { delivered: 1 }
+  var worst_run: Size = 0, worst = no_loss
   for index, run in runs {
     // It's the answer for the runs so far.
     invariant none_beats(runs[..index], worst) and is_first_with(runs, worst_run, worst)
@@ -114,7 +123,7 @@ fn find_worst(runs: [Summary]) -> (Size, Tally) {
       invariant none_beats(runs[..index], worst) and is_first_with(runs, worst_run, worst)
       invariant every other in run.senders[..at] { not loses_more(other, worst) }
 
-      if i128(sender.lost()) * worst.sent() > i128(worst.lost()) * sender.sent() {
+      if lost_higher_share(sender, worst) {
         proof passes_the_rest(sender, worst)
         worst_run = index
         worst = sender
@@ -123,6 +132,12 @@ fn find_worst(runs: [Summary]) -> (Size, Tally) {
   }
 
   (worst_run, worst)
+}
+
+// Compares the fractions lost / sent by cross-multiplying, since dividing would round two close
+// shares to the same. If either sender sent nothing, both products are 0, and this is false.
+fn lost_higher_share(a: Tally, b: Tally) -> Bool {
+  i128(a.lost()) * b.sent() > i128(b.lost()) * a.sent()
 }
 
 // Both of these round up, so that any loss shows, and no run that's over a limit seems within it.
@@ -137,8 +152,8 @@ fn mean_extra(run: Summary) -> Millis {
   claim delays_at_most(run, result.units)
   claim result == 0 or not delays_at_most(run, result.units - 1)
 
-  extra_micros = run.senders.sum(sender => sender.extra_micros)
-  Millis.units(divide_up(extra_micros, run.senders.sum(sender => sender.delivered)))
+  total = all_probes(run)
+  Millis.units(divide_up(total.extra_micros, total.delivered))
 }
 
 // With no probes to share it, the answer is 0.
