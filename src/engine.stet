@@ -123,7 +123,7 @@ fn Destination.advance(edit self, round: Round, is_measured: Bool) -> List<Event
 }
 
 fn next_hops(network: Mesh, table: Table) -> List<Size?> {
-  claim result == hops_of(network, table)
+  claim result == true_next_hops(network, table)
 
   table.routes.map(route => route.path.map(path => network.routers.position_of(path.port.neighbor)))
 }

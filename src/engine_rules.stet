@@ -9,7 +9,7 @@ pub spec fn Destination.follows(self, before: Destination, round: Round) -> Bool
     and (every index, route in @table.routes {
       routing.obeys_rules(before.table, round, index, route)
     })
-    and @loops.shows(hops_of(round.network, @table), round.tick)
+    and @loops.shows(true_next_hops(round.network, @table), round.tick)
     and @loops.continues(before.loops, round.tick)
 }
 
@@ -20,7 +20,7 @@ pub spec fn Destination.has_recorded(self, before: Destination, is_measured: Boo
 }
 
 // The position of each router's next hop.
-spec fn hops_of(network: Mesh, table: Table) -> [Size?] {
+spec fn true_next_hops(network: Mesh, table: Table) -> [Size?] {
   table.routes.map(route => {
     if route.path is some(path) and network.routers.has(path.port.neighbor) {
       some(network.routers.position_of(path.port.neighbor))

@@ -31,7 +31,7 @@ pub fn send(edit tallies: List<Tally>, state: Engine, destinations: [Id<Router>]
       and fates.size == state.network.routers.values.size
       and every sender, fate in fates {
         forwarding.is_fate(
-          true_hops(state.network, state.links, state.destinations[position].table),
+          true_probe_hops(state.network, state.links, state.destinations[position].table),
           position,
           sender,
           fate,
@@ -43,7 +43,7 @@ pub fn send(edit tallies: List<Tally>, state: Engine, destinations: [Id<Router>]
   for destination in destinations {
     position = state.network.routers.position_of(destination)
     table = state.destinations[position].table
-    hops = hops_of(state.network, state.links, table)
+    hops = probe_hops(state.network, state.links, table)
     fates = forwarding.fates(hops, position)
     least_costs = live.costs_to(position)
     prove every router in 0..hops.size {
@@ -57,8 +57,8 @@ pub fn send(edit tallies: List<Tally>, state: Engine, destinations: [Id<Router>]
   }
 }
 
-fn hops_of(network: Mesh, links: [LinkState], table: Table) -> List<Hop?> {
-  claim result == true_hops(network, links, table)
+fn probe_hops(network: Mesh, links: [LinkState], table: Table) -> List<Hop?> {
+  claim result == true_probe_hops(network, links, table)
 
   table.routes.map(route => route.path.map(path => Hop {
     to: network.routers.position_of(path.port.neighbor),

@@ -11,7 +11,7 @@ spec fn Tally.has_counted(self, before: Tally, fate: Fate, least: Int) -> Bool {
 }
 
 // Each router's next hop, with the latency that its link really has.
-spec fn true_hops(network: Mesh, links: [LinkState], table: Table) -> [Hop?] {
+spec fn true_probe_hops(network: Mesh, links: [LinkState], table: Table) -> [Hop?] {
   table.routes.map(route => {
     if route.path is some(path)
         and network.routers.has(path.port.neighbor)
@@ -28,7 +28,7 @@ proof fn hop_is_live(network: Mesh, links: [LinkState], table: Table, live: Live
   require table.fits(network), table.avoids_down_links(network, links)
   require live.has_links_of(network, links), 0 <= router < table.routes.size
 
-  claim if true_hops(network, links, table)[router] is some(hop) {
+  claim if true_probe_hops(network, links, table)[router] is some(hop) {
     live.joins(router, hop.to, hop.latency.units)
   }
 
