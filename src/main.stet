@@ -20,21 +20,27 @@ data Options {
 }
 
 type Command =
-  | run(file: cli.File, Setting)           // report each flap and each loop, and sum them up
-  | compare(file: cli.File, Sweep)         // sum up each margin with each hold-down
-  | choose(file: cli.File, Sweep, Search)  // find the calmest setting that traffic can bear
-  | latencies(file: cli.File)              // print each link's latency at each tick
+  // report each flap and each loop, and sum them up
+  | run(file: cli.File, Setting, Failover)
+  // sum up each margin with each hold-down
+  | compare(file: cli.File, Sweep, Failover)
+  // find the calmest setting that traffic can bear
+  | choose(file: cli.File, Sweep, Failover, Search)
+  // print each link's latency at each tick
+  | latencies(file: cli.File)
 
 data Setting {
   margin: Margin = 0,   // how much faster a new path has to be
   hold_down: Tick = 0,  // how long a route takes no new next hop after a flap
-  failover: Bool,       // replace a lost path at once, unless the route is already in hold-down
 }
 
 data Sweep {
   margins: Margins = Margins { values: [0, 1, 2, 5] },  // the margins to try
-  hold_downs: HoldDowns = HoldDowns { values: [0] },  // the hold-downs to try
-  failover: Bool,  // replace a lost path at once, unless the route is already in hold-down
+  hold_downs: HoldDowns = HoldDowns { values: [0] },    // the hold-downs to try
+}
+
+data Failover {
+  is_on: Bool,  // replace a lost path at once, unless the route is already in hold-down
 }
 
 data Search {
@@ -46,6 +52,7 @@ data Search {
 
 Options is cli.Cli { command as "COMMAND" }
 Setting is cli.Cli { margin as "--margin MS", hold_down as "--hold-down TICKS" }
+Failover is cli.Cli { is_on as "--failover" }
 
 Sweep is cli.Cli {
   margins as "--margins MS,...", hold_downs as "--hold-downs TICKS,..."
@@ -98,15 +105,15 @@ fn plan_for(network: Mesh, options: Options, search: Search) -> Plan {
 fn write_report(options: Options, write: fn(Str) fails io.Error) -> u8 {
   // `run` goes by the settings on the command line.
   claim before commands.run(_, given, _) {
-    options.command is :run(_, setting)
+    options.command is :run(_, setting, failover)
       and (given.seed, given.ticks) == (options.seed, options.ticks)
       and (given.policy.margin, given.policy.hold_down) == (setting.margin, setting.hold_down)
-      and given.policy.failover == setting.failover
+      and given.policy.failover == failover.is_on
   }
 
   // So does `choose`.
   claim before commands.choose(network, plan, _, limits, _) {
-    options.command is :choose(_, _, search)
+    options.command is :choose(_, _, _, search)
       and (plan.first_seed, plan.runs, plan.ticks) == (options.seed, search.runs, options.ticks)
       and (limits.max_lost, limits.max_extra) == (search.max_lost, search.max_extra)
       and (search.to is not none or plan.probed == network.routers.ids())
@@ -114,34 +121,34 @@ fn write_report(options: Options, write: fn(Str) fails io.Error) -> u8 {
 
   // Every setting that `compare` or `choose` tries fails over if the flag was given, and only then.
   claim before commands.compare(_, _, _, tried) {
-    options.command is :compare(_, choices)
-      and every policy in tried { policy.failover == choices.failover }
+    options.command is :compare(_, _, failover)
+      and every policy in tried { policy.failover == failover.is_on }
   }
 
   claim before commands.choose(_, _, tried, _, _) {
-    options.command is :choose(_, choices, _)
-      and every policy in tried { policy.failover == choices.failover }
+    options.command is :choose(_, _, failover, _)
+      and every policy in tried { policy.failover == failover.is_on }
   }
 
   Options { seed, ticks, .. } = options
   match options.command {
-    :run(file, setting) => {
+    :run(file, setting, failover) => {
       policy = Policy {
         margin: setting.margin,
         hold_down: setting.hold_down,
-        failover: setting.failover,
+        failover: failover.is_on,
       }
 
       commands.run(load(file), Run { seed, ticks, policy }, write)
     }
-    :compare(file, choices) => {
-      policies = sweep.policies(choices.margins, choices.hold_downs, choices.failover)
+    :compare(file, choices, failover) => {
+      policies = sweep.policies(choices.margins, choices.hold_downs, failover.is_on)
       write(commands.compare(load(file), seed, ticks, policies))
     }
-    :choose(file, choices, search) => {
+    :choose(file, choices, failover, search) => {
       network = load(file)
       plan = plan_for(network, options, search)
-      policies = sweep.policies(choices.margins, choices.hold_downs, choices.failover)
+      policies = sweep.policies(choices.margins, choices.hold_downs, failover.is_on)
       limits = Limits { max_lost: search.max_lost, max_extra: search.max_extra }
       if not commands.choose(network, plan, policies, limits, write) { return 1 }
     }
