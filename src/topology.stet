@@ -97,8 +97,9 @@ fn parse_option(word: Str) -> (Option, Str) {
 
 fn parse_latency(option: Option, text: Str) -> Latency {
   if mesh.Millis.read(text) is some(millis) and 0 <= millis <= max_latency { return millis }
+  limit = max_latency.text().without_trailing_zeros()
   fail Problem {
-    message: "{option.name} must be from 0 to 1000000 ms, with at most 3 decimal places",
+    message: "{option.name} must be from 0 to {limit} ms, with at most 3 decimal places",
   }
 }
 
