@@ -53,6 +53,7 @@ pub fn LiveMesh.costs_to(self, destination: Size) -> List<Int?> {
     }
   }
 
+  // allow(slow-guard): it loops over the starts, and there is only one, so it costs one comparison.
   paths = @links.shortest_paths([destination], @latencies)
   List.filled_by(paths.node_count, router => paths.cost(router))
 }
