@@ -1,5 +1,6 @@
-// Shows that the limit on hops never costs a router a sound path, and so never frees it from the
-// margin for nothing. The rules only compare a count with a limit. This follows the path itself.
+// Shows that a path that's lost for too many hops had passed some router twice, as it was offered.
+// That loop may have broken since, so the limit can still take away a route that would now work.
+// The rules only compare a count with a limit, and this follows the path itself.
 part of routing
 
 // A path that's lost for too many hops passes some router twice.

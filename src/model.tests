@@ -55,7 +55,7 @@ fn Model.loss(self, network: Mesh, states: [drift.LinkState], router: Int, neigh
   onward = @known[neighbor] else return "withdrawn"
   if onward.through[0] == router { return "poisoned reverse" }
 
-  // The limit on hops never costs a path that's sound.
+  // The path passed some router twice as it was offered, though that loop may have broken since.
   expect Set.of([router, neighbor] + onward.through).size < 2 + onward.through.size
   "too many hops"
 }
