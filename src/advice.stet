@@ -14,7 +14,9 @@ pub data Advice {
 pub fn advise(network: Mesh, plan: Plan, policies: [Policy], limits: Limits) -> Advice
     uses nothing {
   claim result.outcomes == trials.try_all(network, plan, policies)
-  claim if result.chosen is some(index) { index < result.outcomes.size }
+  claim result.chosen == choice.choose(result.outcomes, limits)
+  claim result.verdicts.size == result.outcomes.size
+  claim every index, outcome in result.outcomes { result.verdicts[index] == limits.judge(outcome) }
 
   // With the setting that's advised, no router loses more than the user allowed, in any run.
   claim if result.chosen is some(index) {
