@@ -25,8 +25,26 @@ pub fn rows_of(command: Str) -> List<Row> { tables.rows_in(run_command(command).
 // The same, for a table that has just one row.
 pub fn row_of(command: Str) -> Row { tables.only_row_in(run_command(command).stdout) }
 
-// This also pins the default seed and run length, and that the noise is the same in every release.
-test "the examples in README.md print what it shows" with scenarios {
+// main_choose.tests has the whole table that comes before this advice.
+test "README.md's example goes from the advice to a replay of its worst run" with scenarios {
+  with_topology(valley, () => {
+    expect run_command("choose net --margins 0,2,5,20 --hold-downs 0,10 --to gateway").stdout
+      .ends_with("\nuse --margin 5 --hold-down 0 (worst run: --seed 1)\n")
+
+    replay = run_command("run net --margin 5 --hold-down 0 --seed 1").stdout
+    expect replay.contains("""
+      tick 401  flap  school to gateway: lost (withdrawn): via ridge => via farm (17.480 ms)
+      tick 401  flap  farm to gateway: lost (withdrawn): via ridge => via school (16.602 ms)
+      tick 401  loop  to gateway: school > farm > school: lasted 1 tick from tick 401
+      """)
+
+    expect tables.only_row_in(replay).text() == "5 0 242 2 2 3 1.2 7 12 8.909"
+  })
+}
+
+// README.md shows this table. It also pins the default seed and run length, and that the noise is
+// the same in every release.
+test "run and compare print what they always have for the valley" with scenarios {
   with_topology(valley, () => {
     expect run_command("run net --seed 1 --margin 1 --ticks 1000").stdout.contains("""
       tick 401  flap  farm to gateway: lost (withdrawn): via ridge => via school (16.602 ms)
